@@ -1,0 +1,129 @@
+// A run-length table of positive numbers. Every table in the container is one of these.
+//
+// Think of the items as lengths that are laid end to end. `start` says where one begins, and
+// `index_at` says which one covers a position. Both search the runs, and never expand them.
+
+// The container's limit on the sum of a table. A thousand times this still fits in an Int.
+pub const max_total = 1 << 52
+
+pub type Total = Int where 0 <= it <= max_total
+pub type Positive = Int where 1 <= it <= max_total
+
+pub type TooLarge {}
+
+// `count` items that all equal `value`. The first has the index `first`, and begins at `start`.
+pub data Run { count: Positive, value: Positive, first: Total, start: Total }
+
+pub type Runs {
+  pub readonly runs: List<Run> = [],
+  pub readonly size: Total = 0,
+  pub readonly total: Total = 0,
+  pub readonly items: ProofOnly<List<Int>> = proof_only([]),  // The table, written out in full.
+}
+  claim @items.size == @size and @items.sum() == @total and @size <= @total
+  claim every item in @items { item >= 1 }
+
+  // The runs cover the items, in order, with no gap.
+  claim if @runs.is_empty() {
+    @size == 0
+  } else {
+    @runs[0].first == 0 and @runs[@runs.size - 1].first + @runs[@runs.size - 1].count == @size
+  }
+  claim every i in 1..@runs.size { @runs[i].first == @runs[i - 1].first + @runs[i - 1].count }
+  claim every run in @runs { describes(run, @items) }
+
+spec fn describes(run: Run, items: [Int]) -> Bool {
+  run.first + run.count <= items.size
+    and run.start == items[..run.first].sum()
+    and every i in run.first..run.first + run.count { items[i] == run.value }
+}
+
+pub fn Runs.new() -> Runs {
+  claim result.size == 0
+
+  Runs {}
+}
+
+pub spec fn repeated(value: Int, count: Int) -> [Int] {
+  claim result.size == max(count, 0) and result.sum() == max(count, 0) * value
+  claim every item in result { item == value }
+
+  if count <= 0 { [] } else { repeated(value, count - 1) + [value] }
+}
+
+// Adds `count` items. They join the last run if it has the same value.
+pub fn Runs.push(edit self, value: Positive, count: Positive = 1) fails TooLarge {
+  claim fails == (old @total + count * value > max_total)
+  claim if succeeds { @items == old @items + repeated(value, count) }
+
+  total = @total + i128(count) * value
+  if total > max_total { fail TooLarge {} }
+
+  last = @runs.size - 1
+  if last >= 0 and @runs[last].value == value {
+    @runs[last].count += count
+  } else {
+    @runs.push(Run { count, value, first: @size, start: @total })
+  }
+
+  @size += count
+  @total = Int(total)
+  @items = proof_only(@items + repeated(value, count))
+}
+
+// Adds the source's items from `first` up to `end`, a run at a time.
+pub fn Runs.extend(edit self, source: Runs, first: Int, end: Int) fails TooLarge {
+  require 0 <= first <= end <= source.size
+  claim if succeeds { @items == old @items + source.items[first..end] }
+
+  var at = first
+  while at < end {
+    invariant first <= at <= end and @items == old @items + source.items[first..at]
+
+    run = source.run_of(at)
+    count = min(run.first + run.count, end) - at
+    @push(run.value, count)
+    at += count
+  }
+}
+
+// Returns where an item begins, which is the sum of those before it.
+pub fn Runs.start(self, index: Int) -> Total {
+  require 0 <= index <= @size
+  claim result == @items[..index].sum()
+
+  if index == @size { return @total }
+  run = @run_of(index)
+  proof sum_into_run(run, @items, index)
+  run.start + (index - run.first) * run.value
+}
+
+// Returns the index of the item that covers a position.
+pub fn Runs.index_at(self, position: Int) -> Total {
+  require 0 <= position < @total
+  claim result < @size and @items[..result].sum() <= position < @items[..result + 1].sum()
+
+  run = @runs[@runs.partition_point(each => each.start <= position) - 1]
+  proof sum_into_run(run, @items, run.first + run.count)
+  prove run.start <= position < run.start + run.count * run.value
+  index = run.first + (position - run.start) / run.value
+  prove run.first <= index < run.first + run.count
+  proof sum_into_run(run, @items, index)
+  proof sum_into_run(run, @items, index + 1)
+  index
+}
+
+fn Runs.run_of(self, index: Int) -> Run {
+  require 0 <= index < @size
+  claim result.first <= index < result.first + result.count and describes(result, @items)
+
+  @runs[@runs.partition_point(run => run.first <= index) - 1]
+}
+
+proof fn sum_into_run(run: Run, items: [Int], index: Int) {
+  require describes(run, items), run.first <= index <= run.first + run.count
+  claim items[..index].sum() == run.start + (index - run.first) * run.value
+  decreases index
+
+  if index > run.first { sum_into_run(run, items, index - 1) }
+}
