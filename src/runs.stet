@@ -127,3 +127,11 @@ proof fn sum_into_run(run: Run, items: [Int], index: Int) {
 
   if index > run.first { sum_into_run(run, items, index - 1) }
 }
+
+pub proof fn later_items_start_later(table: Runs, earlier: Int, later: Int) {
+  require 0 <= earlier <= later <= table.size
+  claim table.items[..earlier].sum() + (later - earlier) <= table.items[..later].sum()
+  decreases later
+
+  if later > earlier { later_items_start_later(table, earlier, later - 1) }
+}

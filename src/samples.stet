@@ -1,0 +1,88 @@
+// The tables that describe one track's samples, and the rule for which of them a clip has to store.
+import ./runs { Runs, Total, TooLarge, later_items_start_later, max_total }
+
+// A time on one track's clock, in thousandths of a tick. At any clock rate, a millisecond is a
+// whole number of these, so a cut never has to round.
+pub type Instant = Int where 0 <= it <= max_total * per_tick
+pub const per_tick = 1000
+
+pub type Samples {
+  pub readonly durations: Runs,  // For each sample, its ticks.
+  pub readonly sizes: Runs,      // For each sample, its bytes.
+  pub readonly groups: Runs,     // For each keyframe, the samples from it up to the next keyframe.
+}
+  claim @sizes.size == @durations.size and @groups.total == @durations.size
+
+// The samples from `first` up to, but not including, `end`.
+pub data Window { first: Total, end: Total } where first < end
+
+pub fn Samples.empty() -> Samples {
+  claim result.durations.size == 0
+
+  Samples { durations: Runs(), sizes: Runs(), groups: Runs() }
+}
+
+// Returns none if the tables disagree about the number of samples.
+pub fn Samples.of(take durations: Runs, take sizes: Runs, take groups: Runs) -> Samples? {
+  if sizes.size != durations.size or groups.total != durations.size { return none }
+  Samples { durations, sizes, groups }
+}
+
+pub fn Samples.count(self) -> Total { @durations.size }
+
+// Returns when the last sample ends.
+pub fn Samples.end(self) -> Instant { @durations.total * per_tick }
+
+pub fn Samples.start(self, sample: Int) -> Instant {
+  require 0 <= sample <= @count()
+  claim result == @begins(sample)
+
+  @durations.start(sample) * per_tick
+}
+
+pub spec fn Samples.begins(self, sample: Int) -> Int { @durations.items[..sample].sum() * per_tick }
+
+pub spec fn Samples.is_keyframe(self, sample: Int) -> Bool {
+  any group in 0..@groups.size { @groups.items[..group].sum() == sample }
+}
+
+// Whether the window holds all that's needed to play from one instant to another, and no more.
+pub spec fn Samples.is_window_for(self, window: Window, from: Int, to: Int) -> Bool {
+  window.end <= @count()
+    // It begins at the last keyframe at or before `from`.
+    and @is_keyframe(window.first)
+    and @begins(window.first) <= from
+    and (every later in window.first + 1..@count() {
+      if @is_keyframe(later) { @begins(later) > from }
+    })
+    // It ends with the sample that's playing just before `to`.
+    and @begins(window.end - 1) < to <= @begins(window.end)
+}
+
+// Returns the samples that a clip has to store.
+pub fn Samples.window(self, from: Instant, to: Instant) -> Window {
+  require from < to <= @end()
+  claim @is_window_for(result, from, to)
+
+  playing = @durations.index_at(from / per_tick)
+  last = @durations.index_at((to - 1) / per_tick)
+  group = @groups.index_at(playing)
+  first = @groups.start(group)
+
+  proof later_items_start_later(@durations, first, playing)
+  prove every other in 0..@groups.size {
+    @groups.items[..other].sum() <= first or @groups.items[..other].sum() > playing
+  } by {
+    if other <= group {
+      later_items_start_later(@groups, other, group)
+    } else {
+      later_items_start_later(@groups, group + 1, other)
+    }
+  }
+
+  prove every later in playing + 1..@count() { @begins(later) > from } by {
+    later_items_start_later(@durations, playing + 1, later)
+  }
+
+  Window { first, end: last + 1 }
+}
