@@ -9,7 +9,7 @@ pub const max_total = 1 << 52
 pub type Total = Int where 0 <= it <= max_total
 pub type Positive = Int where 1 <= it <= max_total
 
-pub type TooLarge {}
+pub data TooLarge {}
 
 // `count` items that all equal `value`. The first has the index `first`, and begins at `start`.
 pub data Run { count: Positive, value: Positive, first: Total, start: Total }
@@ -85,6 +85,13 @@ pub fn Runs.extend(edit self, source: Runs, first: Int, end: Int) fails TooLarge
     @push(run.value, count)
     at += count
   }
+}
+
+pub fn Runs.item(self, index: Int) -> Positive {
+  require 0 <= index < @size
+  claim result == @items[index]
+
+  @run_of(index).value
 }
 
 // Returns where an item begins, which is the sum of those before it.

@@ -1,13 +1,8 @@
 import sim
+import ./fixtures { table_of }
 
 // There are few values, so that neighbors are often equal.
 type Small = Int where 1 <= it <= 3
-
-fn table_of(items: [Small]) -> Runs {
-  var table = Runs()
-  for item in items { table.push(item) }
-  table
-}
 
 test "equal neighbors share a run" {
   expect table_of([2, 2, 3, 2]).runs.map(run => (run.count, run.value)) == [(2, 2), (1, 3), (1, 2)]
@@ -17,7 +12,7 @@ test "lookups match the table written out in full" (items: List<Small>) {
   table = table_of(items)
   var position = 0
   for index, item in items {
-    expect table.start(index) == position
+    expect table.item(index) == item and table.start(index) == position
     for inside in position..position + item { expect table.index_at(inside) == index }
     position += item
   }

@@ -1,16 +1,4 @@
-import ./runs { Positive }
-
-fn table_of(items: [Positive]) -> Runs {
-  var table = Runs()
-  for item in items { table.push(item) }
-  table
-}
-
-// The samples begin at ticks 0, 10, 20, 40, 50 and 60. The keyframes are at 0, 40 and 60.
-fn six_samples() -> Samples {
-  durations = table_of([10, 10, 20, 10, 10, 10])
-  Samples.of(durations, table_of([9, 1, 2, 8, 3, 7]), table_of([3, 2, 1])) else panic("they agree")
-}
+import ./fixtures { six_samples, table_of }
 
 test "a clip that starts between keyframes is stored from the one before" {
   expect six_samples().window(25_000, 45_000) == Window { first: 0, end: 4 }

@@ -1,0 +1,31 @@
+import ./fixtures { six_sample_track, table_of }
+
+fn with_roles(roles: [Role]) -> Recording {
+  Recording.of(table_of([700]), roles.map(role => six_sample_track(role)), 57)
+}
+
+fn with_edits(lengths: [Int], starts: [Instant]) -> Recording {
+  track = Track { ..six_sample_track(:picture), edit_starts: copy starts }
+  Recording.of(table_of(lengths), [track], 57)
+}
+
+test "the picture comes first, and then each language once" {
+  expect with_roles([:picture]).length() == 700
+  expect with_roles([:picture, :commentary("en"), :commentary("hi")]).tracks.size == 3
+  expect with_roles([]) fails :bad_tracks
+  expect with_roles([:commentary("en"), :picture]) fails :bad_tracks
+  expect with_roles([:picture, :picture]) fails :bad_tracks
+  expect with_roles([:picture, :commentary("en"), :commentary("en")]) fails :bad_tracks
+}
+
+test "every edit lies inside every track" {
+  expect with_edits([100, 700], [60_000, 0]).length() == 800
+  expect with_edits([100, 700], [60_001, 0]) fails :bad_edits
+  expect with_edits([100, 700], [0]) fails :bad_edits
+  expect with_edits([1 << 52], [0]) fails :bad_edits
+  expect with_edits([], []) fails :bad_edits
+}
+
+test "every chunk lies inside the data section" {
+  expect Recording.of(table_of([700]), [six_sample_track(:picture)], 56) fails :bad_chunks
+}
