@@ -1,0 +1,44 @@
+# The container
+A match and a highlight have the same format. A file is the eight bytes `CRICKET1`, and then two
+sections in either order. A generated match has its tables last, as a recorder would leave them. A
+highlight has them first, so that it can play while it downloads.
+
+A section begins with a header of 12 bytes: a tag of four letters, and the section's size with that
+header, as a big-endian 64-bit number.
+
+- `DATA` holds the samples, which are opaque.
+- `TABL` holds the big-endian CRC-32 of the tables, and then the tables.
+
+## The tables
+A *number* is an unsigned LEB128. A *table* is its number of runs, and then two numbers for each
+run: a count, and a value that's repeated so many times. Both are at least 1, and a table's items
+add up to at most 2^52.
+
+| Field | Form | Meaning |
+|-|-|-|
+| edit lengths | table | For each edit, its milliseconds. There's at least one. |
+| track count | number | The picture's track is first, and then there's one for each language. |
+
+Then each track has:
+
+| Field | Form | Meaning |
+|-|-|-|
+| language | number, bytes | A size and two or three lower-case letters, or just 0 for the picture. |
+| rate | number | Ticks in a second, from 1 to 2^32 - 1. |
+| durations | table | For each sample, its ticks. The first sample begins at tick 0. |
+| sizes | table | For each sample, its bytes. |
+| keyframes | table | For each keyframe, the samples from it up to the next. The first sample is one. |
+| chunk lengths | table | For each chunk, how many samples lie back to back in it. |
+| chunk offsets | table | For each chunk, its offset less that of the chunk before. |
+| edit starts | numbers | For each edit, where it begins in this track, in thousandths of a tick. |
+
+Offsets count from the tag of `DATA`, so the tables are the same wherever they're put. A track's
+chunks are in order, and don't overlap.
+
+## Playing it
+The edits play one after another. At `t` milliseconds into an edit, each track is at
+`edit start + t * rate` thousandths of a tick. A player decodes from the last keyframe at or before
+the edit's start, and shows nothing until that start.
+
+That sum is exact at any rate, and an edit's length is shared by all the tracks. So nothing is
+rounded, and there's no error to build up from one clip to the next.

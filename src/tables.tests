@@ -1,0 +1,63 @@
+import ./fixtures { six_sample_track, table_of }
+
+fn small_recording() -> Recording {
+  tracks = [six_sample_track(:picture), six_sample_track(:commentary("en"))]
+  Recording.of(table_of([700]), copy tracks, 57)
+}
+
+// The tables of a picture with three samples, at 25 ticks a second. They're worked out by hand.
+const by_hand: List<u8> = [
+  1, 1, 120,      // one edit of 120 ms
+  1,              // one track
+  0, 25,          // the picture, and its rate
+  1, 3, 1,        // durations
+  2, 1, 9, 2, 4,  // sizes
+  1, 1, 3,        // keyframes
+  1, 1, 3,        // chunk lengths
+  1, 1, 12,       // chunk offsets
+  0,              // the edit's start
+]
+
+fn with_checksum(tables: [u8]) -> List<u8> { concat([crc.crc32(0, tables).be_bytes(), tables]) }
+
+fn with_bytes_at(at: Int, bytes: [u8]) -> Recording {
+  decode(with_checksum(concat([by_hand[..at], bytes, by_hand[at + 1..]])), 29)
+}
+
+test "the format, worked by hand" {
+  recording = decode(with_checksum(by_hand), 29)
+  expect recording.length() == 120 and recording.tracks[0].samples.sizes.total == 17
+  expect encode(recording) == with_checksum(by_hand)
+}
+
+test "commentary survives a round trip" {
+  bytes = encode(small_recording())
+  decoded = decode(bytes, 57)
+  expect decoded.tracks.map(track => track.role) == [:picture, :commentary("en")]
+  expect encode(decoded) == bytes
+}
+
+test "a flipped bit is caught by the checksum" {
+  var bytes = encode(small_recording())
+  bytes[each(0..bytes.size)] ^= 4
+  expect decode(bytes, 57) fails :bad_checksum
+}
+
+test "tables that are too short or too long are refused" {
+  expect decode([], 29) fails :malformed_tables
+  expect decode(with_checksum(by_hand + [0]), 29) fails :malformed_tables
+  expect decode(with_checksum(by_hand[..each(0..by_hand.size)]), 29) fails :malformed_tables
+}
+
+test "impossible values are refused, even with a right checksum" {
+  huge: List<u8> = [255, 255, 255, 255, 255, 255, 255, 255, 127]
+  expect with_bytes_at(4, [2, 'E', 'N']) fails :malformed_tables  // the language
+  expect with_bytes_at(5, [0]) fails :malformed_tables            // the rate
+  expect with_bytes_at(6, huge) fails :malformed_tables           // a number of runs
+  expect with_bytes_at(8, [0]) fails :malformed_tables            // a duration
+  expect with_bytes_at(8, huge) fails :malformed_tables
+  expect with_bytes_at(7, [4]) fails :bad_counts
+  expect with_bytes_at(22, [13]) fails :bad_chunks
+  expect with_bytes_at(23, [1]) fails :bad_edits
+  expect with_bytes_at(23, huge) fails :bad_edits
+}
