@@ -1,0 +1,46 @@
+// Times and time ranges, as people write them.
+
+pub type Millis = Int where it >= 0
+
+// The part of a recording from `start` up to `end`.
+pub data Clip { start: Millis, end: Millis } where start < end
+
+pub table Mistake | message: Str {
+  not_a_range     | "expected START-END, such as 12:30-12:48.5"
+  not_a_time      | "a time is [[HOURS:]MINUTES:]SECONDS, with up to three decimal places"
+  empty_range     | "it has to end after it starts"
+}
+
+pub fn Clip.parse(text: Str) -> Clip fails Mistake {
+  (first, some(second)) = text.cut('-') else fail :not_a_range
+  start = parse_time(first.trim()) else fail :not_a_time
+  end = parse_time(second.trim()) else fail :not_a_time
+  if start >= end { fail :empty_range }
+  Clip { start, end }
+}
+
+Clip is Shown {
+  fn text(self) -> Text { "{format_time(@start)}-{format_time(@end)}" }
+}
+
+// Reads a time such as 95, 1:35.5 or 2:01:35.040. Only its first field may be 60 or more.
+pub fn parse_time(text: Str) -> Millis? {
+  (whole, fraction) = text.cut('.')
+  var seconds = 0
+  for index, field in whole.split(':').list() {
+    value = try field.parse_digits(10)
+    if index > 2 or (index > 0 and (field.size != 2 or value >= 60)) { return none }
+    seconds = try Int.of(i128(seconds) * 60 + value)
+  }
+
+  decimals = fraction else "0"
+  if not (1 <= decimals.size <= 3) { return none }
+  millis = try decimals.pad_end(3, '0').parse_digits(10)
+  Millis.of(try Int.of(i128(seconds) * 1000 + millis))
+}
+
+pub fn format_time(time: Millis) -> Text {
+  seconds = time / 1000
+  minutes = seconds / 60
+  "{minutes / 60}:{(minutes % 60).zero_pad(2)}:{(seconds % 60).zero_pad(2)}.{(time % 1000).zero_pad(3)}"
+}

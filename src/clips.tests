@@ -1,0 +1,28 @@
+expect parse_time("0") == 0
+expect parse_time("95") == 95_000
+expect parse_time("1:35.5") == 95_500
+expect parse_time("90:00") == 5_400_000
+expect parse_time("2:01:35.04") == 7_295_040
+expect format_time(7_295_040) == "2:01:35.040"
+
+test "what isn't a time is refused" {
+  expect parse_time(each("", ".5", "5.", "1.2345", "1.2.3", "+5", "5s", "1: 05")) is none
+  expect parse_time(each("1:60", "1:5", "1:", ":05", "1:00:00:00")) is none
+}
+
+test "a time that's too large for a number is refused" {
+  expect parse_time("9223372036854775.807") == Int.max_value()
+  expect parse_time(each("9223372036854775.808", "9223372036854775807:00:00")) is none
+}
+
+test "a time reads back as it was written" (time: Millis) {
+  expect parse_time(format_time(time)) == time
+}
+
+test "a range is two times in order" {
+  expect Clip.parse("1:00-1:20.5") == Clip { start: 60_000, end: 80_500 }
+  expect Clip.parse("5 - 6").text() == "0:00:05.000-0:00:06.000"
+  expect Clip.parse("5") fails :not_a_range
+  expect Clip.parse(each("-5", "5-", "1-2-3")) fails :not_a_time
+  expect Clip.parse(each("5-5", "6-5")) fails :empty_range
+}
