@@ -19,7 +19,7 @@ pub fn Clip.parse(text: Str) -> Clip fails Mistake {
   Clip { start, end }
 }
 
-Clip is Shown {
+pub Clip is Shown {
   fn text(self) -> Text { "{format_time(@start)}-{format_time(@end)}" }
 }
 

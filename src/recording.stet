@@ -1,5 +1,5 @@
 // All the tables of one file, which may be a whole match or a highlight.
-import ./chunks { Chunks }
+import ./chunks { Chunks, section_header_size }
 import ./runs { Runs, Total }
 import ./samples { Instant, Samples }
 
@@ -58,6 +58,8 @@ pub fn Recording.of(
 
 // Returns how many milliseconds it plays for.
 pub fn Recording.length(self) -> Total { @edit_lengths.total }
+
+pub fn Recording.sample_bytes(self) -> Int { @data_size - section_header_size }
 
 // Whether the track has samples for the whole of each edit.
 pub spec fn Track.covers(self, edit_lengths: Runs) -> Bool {

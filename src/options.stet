@@ -1,0 +1,55 @@
+// The command line.
+import cli
+import ./clips
+import ./recording { Language }
+import ./runs { Positive }
+
+// Cuts highlights from a cricket match, without decoding it.
+pub type Command =
+  | generate(Generate)  // write a sample match, and print a range for each wicket
+
+pub Command is cli.Cli
+
+pub data Generate {
+  out: cli.File,  // where to write the match
+  length: Length = Length { ms: 600_000 },  // how long it lasts
+  languages: Languages = Languages { codes: ["en", "hi", "ta"] },  // its commentaries
+  seed: Int = 1,  // the same seed gives the same match
+}
+
+pub Generate is cli.Cli {
+  out as "-o --out", length as "--length TIME", languages as "--languages LIST"
+}
+
+pub data Length { ms: Positive }
+
+pub Length is Shown {
+  fn text(self) -> Text { clips.format_time(@ms) }
+}
+
+pub Length is FromText {
+  misfit = "must be a time above 0, such as 90 or 1:30:00, that the container can hold"
+
+  fn read(text: Str) -> Length? { Length { ms: try Positive.of(try clips.parse_time(text)) } }
+}
+
+pub data Languages { codes: List<Language> }
+
+pub Languages is Shown {
+  fn text(self) -> Text { @codes.join(",") }
+}
+
+pub Languages is FromText {
+  misfit = "must be different codes of two or three lower-case letters, such as en,hi"
+
+  fn read(text: Str) -> Languages? {
+    var codes = List<Language>()
+    for part in text.split(',') {
+      code = try Language.of(part)
+      if codes.has(code) { return none }
+      codes.push(code)
+    }
+
+    Languages { codes }
+  }
+}
