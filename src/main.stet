@@ -3,10 +3,12 @@ import cli
 import io
 import random
 import system
-import ./container
+import ./container { Source }
 import ./generator
 import ./options { Command, Generate }
+import ./recording { Damage }
 import ./runs { TooLarge }
+import ./summary
 
 fn generate(options: Generate) {
   var rng = random.new(options.seed)
@@ -21,9 +23,14 @@ fn generate(options: Generate) {
   }
 }
 
+fn info(path: Path) {
+  io.write_stdout(summary.describe(Source.read(io.open(path)).recording))
+}
+
 fn run(command: Command) {
   match command {
     :generate(options) => generate(options)
+    :info(file) => info(file.path())
   }
 }
 
@@ -32,6 +39,7 @@ fn main() -> u8 {
   run(command) catch e {
     message: Text = match e {
       io.Error(error) => "{error}"
+      Damage(damage) => "can't read the input: {damage.message}"
       TooLarge(_) => "the result would be too large for the container"
     }
 

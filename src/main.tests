@@ -1,5 +1,7 @@
 // These tests run the real main on a simulated machine.
-import server/scenarios { CommandResult, check_all_or_nothing, read_file_bytes, run_command }
+import server/scenarios {
+  CommandResult, check_all_or_nothing, read_file_bytes, run_command, write_file,
+}
 
 fn with_tool(scene: fn()) { scenarios.run(main, autostart: false, scene) }
 
@@ -39,4 +41,40 @@ test "generate refuses wrong options" with scenarios {
 
 test "whatever fails, a match is written whole or not at all" with scenarios {
   with_tool(() => check_all_or_nothing("generate -o a --length 1"))
+}
+
+test "info reads a generated match" with scenarios {
+  with_tool(() => {
+    _ = output_of("generate -o match --length 2.5 --languages ta")
+    lines = output_of("info match").lines().map(line => line.words().list().join(" "))
+    expect lines[0] == "plays for 0:00:02.500"
+    expect lines[3].starts_with("picture 90000 ") and lines[4].starts_with("ta 48000 118 118 3 ")
+  })
+}
+
+test "a file that isn't whole is refused" with scenarios {
+  with_tool(() => {
+    _ = output_of("generate -o match --length 1")
+    whole = bytes_of("match")
+    last = whole.size - 1
+    cases: List<(List<u8>, Damage)> = [
+      ([], :not_a_recording),
+      (concat(["CRICKET2", whole[8..]]), :not_a_recording),
+      (whole[..15], :cut_short),
+      (whole[..last], :cut_short),
+      (concat([whole[..12], u64(1 << 40).be_bytes(), whole[20..]]), :cut_short),
+      (concat([whole[..12], u64(11).be_bytes(), whole[20..]]), :bad_sections),
+      (concat([whole[..8], "TABL", whole[12..]]), :bad_sections),
+      (concat([whole[..8], "JUNK", whole[12..]]), :bad_sections),
+      (whole + [0], :bad_sections),
+      (whole[..last] + [1], :bad_checksum),
+    ]
+
+    for (bytes, damage) in cases {
+      write_file("damaged", bytes)
+      expect run_command("info damaged") == refusal("can't read the input: {damage.message}")
+    }
+
+    expect run_command("info absent") == refusal("\"absent\": no such file or folder")
+  })
 }

@@ -6,7 +6,8 @@ import ./runs { Positive }
 
 // Cuts highlights from a cricket match, without decoding it.
 pub type Command =
-  | generate(Generate)  // write a sample match, and print a range for each wicket
+  | generate(Generate)    // write a sample match, and print a range for each wicket
+  | info(file: cli.File)  // print a file's tracks and its edit list
 
 pub Command is cli.Cli
 

@@ -59,6 +59,13 @@ pub spec fn Samples.is_window_for(self, window: Window, from: Int, to: Int) -> B
     and @begins(window.end - 1) < to <= @begins(window.end)
 }
 
+// Returns how long before an instant its keyframe begins. That's what an edit from there hides.
+pub fn Samples.lead_in(self, at: Instant) -> Int {
+  require at < @end()
+
+  at - @start(@window(at, at + 1).first)
+}
+
 // Returns the samples that a clip has to store.
 pub fn Samples.window(self, from: Instant, to: Instant) -> Window {
   require from < to <= @end()
