@@ -93,3 +93,64 @@ pub fn Samples.window(self, from: Instant, to: Instant) -> Window {
 
   Window { first, end: last + 1 }
 }
+
+// Whether the samples from `at` on have the durations and sizes of those in the source's window,
+// and begin with a keyframe.
+pub spec fn Samples.holds(self, at: Int, source: Samples, window: Window) -> Bool {
+  end = at + window.end - window.first
+  0 <= at
+    and end <= @count()
+    and window.end <= source.count()
+    and @durations.items[at..end] == source.durations.items[window.first..window.end]
+    and @sizes.items[at..end] == source.sizes.items[window.first..window.end]
+    and @is_keyframe(at)
+}
+
+// Returns these samples, followed by those in a window of the source that begins with a keyframe.
+pub fn Samples.followed_by(take self, source: Samples, window: Window) -> Samples fails TooLarge {
+  require window.end <= source.count()
+  proved require source.is_keyframe(window.first)
+  claim if succeeds {
+    result.durations.items
+        == (old self).durations.items + source.durations.items[window.first..window.end]
+      and result.sizes.items
+        == (old self).sizes.items + source.sizes.items[window.first..window.end]
+      and (every sample: Int {
+        if (old self).is_keyframe(sample) { result.is_keyframe(sample) }
+      })
+      and result.is_keyframe((old self).count())
+  }
+
+  var durations = take @durations, sizes = take @sizes, groups = take @groups
+  durations.extend(source.durations, window.first, window.end)
+  sizes.extend(source.sizes, window.first, window.end)
+  extend_groups(edit groups, source.groups, window)
+  prove groups.items[..(old self).groups.size].sum() == (old self).count()
+  Samples { durations, sizes, groups }
+}
+
+// The window may end partway through its last group, which is then shortened.
+fn extend_groups(edit groups: Runs, source: Runs, window: Window) fails TooLarge {
+  require window.end <= source.total
+  proved require any group in 0..source.size { source.items[..group].sum() == window.first }
+  claim if succeeds {
+    groups.total == old groups.total + window.end - window.first
+      and groups.size > old groups.size
+      and groups.items[..old groups.size] == old groups.items
+  }
+
+  first = source.index_at(window.first)
+  last = source.index_at(window.end - 1)
+  prove every other in 0..source.size {
+    if source.items[..other].sum() == window.first { other == first }
+  } by {
+    if other < first { later_items_start_later(source, other, first) }
+    if other > first { later_items_start_later(source, first + 1, other) }
+  }
+
+  prove source.items[..first].sum() == window.first
+
+  groups.extend(source, first, last)
+  prove groups.total == old groups.total + source.items[..last].sum() - window.first
+  groups.push(window.end - source.start(last))
+}
