@@ -61,6 +61,10 @@ pub fn Recording.length(self) -> Total { @edit_lengths.total }
 
 pub fn Recording.sample_bytes(self) -> Int { @data_size - section_header_size }
 
+pub fn Recording.languages(self) -> List<Language> {
+  @tracks.filter_map(track => if track.role is :commentary(language) { language } else { none })
+}
+
 // Whether the track has samples for the whole of each edit.
 pub spec fn Track.covers(self, edit_lengths: Runs) -> Bool {
   @edit_starts.size == edit_lengths.size and every index, start in @edit_starts {

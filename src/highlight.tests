@@ -1,0 +1,39 @@
+import random
+import ./fixtures { six_sample_track, table_of }
+import ./generator
+
+fn silent() -> Recording {
+  Recording.of(table_of([700]), [six_sample_track(:picture)], 57)
+}
+
+fn five_seconds() -> Recording {
+  var rng = random.new(1)
+  generator.invent_match(edit rng, 5000, ["en", "hi", "ta"])
+}
+
+test "a clip's bytes are copied from its keyframe on" {
+  highlight = plan(silent(), [Clip { start: 550, end: 650 }, Clip { start: 105, end: 125 }], [])
+  expect highlight.spans
+    == [Span { offset: 32, size: 11 }, Span { offset: 50, size: 7 }, Span { offset: 12, size: 10 }]
+  expect highlight.recording.edit_lengths.runs == table_of([100, 20]).runs
+  expect highlight.recording.tracks[0].chunks.steps.runs == table_of([12, 11, 7]).runs
+}
+
+test "the whole of a match is one span" {
+  source = five_seconds()
+  expect plan(source, [Clip { start: 0, end: 5000 }], source.languages()).spans
+    == [Span { offset: 12, size: source.sample_bytes() }]
+}
+
+test "the languages come in the order that they're asked for" {
+  recording = plan(five_seconds(), [Clip { start: 0, end: 1 }], ["ta", "en"]).recording
+  expect recording.tracks.map(track => (track.role.label(), track.rate))
+    == [("picture", 90_000), ("ta", 32_000), ("en", 48_000)]
+}
+
+test "what the source doesn't have is refused" {
+  whole = Clip { start: 0, end: 700 }
+  expect plan(silent(), [], []) fails Refusal.no_clips
+  expect plan(silent(), [whole, Clip { start: 0, end: 701 }], []) fails Refusal.past_the_end(_, 700)
+  expect plan(silent(), [whole], ["en"]) fails Refusal.missing_language("en", [])
+}
