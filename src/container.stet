@@ -6,6 +6,7 @@ import ./runs { Total }
 import ./tables
 
 const magic = "CRICKET1"
+const copy_block_size = 1 << 18
 
 table Kind | tag: Str {
   tables   | "TABL"
@@ -37,11 +38,11 @@ fn write_tables(recording: Recording, add: fn([u8]) fails io.Error) {
 fn section_header(kind: Kind, size: Int) -> List<u8> { concat([kind.tag, u64(size).be_bytes()]) }
 
 // An open file whose tables have been read and checked. Its samples are left on the disk.
-pub type Source { file: io.File, data_start: Int, pub readonly recording: Recording }
+pub type Source { file: read io.File, data_start: Int, pub readonly recording: Recording }
 
 data Section { kind: Kind, start: Int, size: Total }
 
-pub fn Source.read(take file: io.File) -> Source fails Damage | io.Error {
+pub fn Source.read(file: io.File) -> Source fails Damage | io.Error {
   if file.read_exact(0, magic.size) != magic.bytes { fail Damage.not_a_recording }
   first = read_section(file, magic.size)
   second = read_section(file, first.start + first.size)
@@ -52,6 +53,14 @@ pub fn Source.read(take file: io.File) -> Source fails Damage | io.Error {
   (index, samples) = if first.kind is :tables { (first, second) } else { (second, first) }
   bytes = read_bytes(file, index.start + section_header_size, index.size - section_header_size)
   Source { file, data_start: samples.start, recording: tables.decode(bytes, samples.size) }
+}
+
+// Passes some bytes of the data section to `add`, a block at a time.
+pub fn Source.copy_data(self, offset: Int, size: Int, add: fn([u8]) fails io.Error)
+    fails Damage | io.Error {
+  for done in 0..size by copy_block_size {
+    add(read_bytes(@file, @data_start + offset + done, min(copy_block_size, size - done)))
+  }
 }
 
 fn read_section(file: io.File, start: Int) -> Section fails Damage | io.Error {

@@ -3,12 +3,17 @@ import cli
 import io
 import random
 import system
+import ./clips { Clip }
 import ./container { Source }
 import ./generator
-import ./options { Command, Generate }
+import ./highlight { Refusal }
+import ./options { Command, Cut, Generate }
 import ./recording { Damage }
 import ./runs { TooLarge }
 import ./summary
+
+// The user asked for something that makes no sense, whatever the match holds.
+data BadRequest { message: Text }
 
 fn generate(options: Generate) {
   var rng = random.new(options.seed)
@@ -23,27 +28,58 @@ fn generate(options: Generate) {
   }
 }
 
+fn cut(path: Path, ranges: [Text], options: Cut) {
+  wanted = ranges.map(range => parse_range(range))
+  out = options.out.path()
+  if io.is_same_file(path, out) {
+    fail BadRequest { message: "--out is the file that's being cut" }
+  }
+
+  // If the source changes meanwhile, its tables may not match its bytes, so nothing is saved.
+  file = io.open(path)
+  io.save_with(out, add => file.fail_if_changed(() => {
+    source = Source.read(file)
+    languages = options.languages?.codes else source.recording.languages()
+    planned = highlight.plan(source.recording, wanted, languages)
+    container.write(planned.recording, :front, add, () => {
+      for span in planned.spans { source.copy_data(span.offset, span.size, add) }
+    })
+  }))
+}
+
+fn parse_range(text: Str) -> Clip fails BadRequest {
+  Clip.parse(text) catch mistake {
+    fail BadRequest { message: "\"{text}\" isn't a range: {mistake.message}" }
+  }
+}
+
 fn info(path: Path) {
-  io.write_stdout(summary.describe(Source.read(io.open(path)).recording))
+  file = io.open(path)
+  io.write_stdout(summary.describe(Source.read(file).recording))
 }
 
 fn run(command: Command) {
   match command {
     :generate(options) => generate(options)
+    :cut(file, ranges, options) => cut(file.path(), ranges, options)
     :info(file) => info(file.path())
   }
+}
+
+fn report(exit_code: u8, message: Str) -> u8 {
+  io.report(exit_code, "cutter: {system.unquoted_line(message)}")
 }
 
 fn main() -> u8 {
   command = cli.read<Command>("cutter") catch e { return cli.report(e) }
   run(command) catch e {
-    message: Text = match e {
-      io.Error(error) => "{error}"
-      Damage(damage) => "can't read the input: {damage.message}"
-      TooLarge(_) => "the result would be too large for the container"
+    return match e {
+      BadRequest(request) => report(2, request.message)
+      Refusal(refusal) => report(1, refusal.message())
+      Damage(damage) => report(1, "can't read the input: {damage.message}")
+      TooLarge(_) => report(1, "the result would be too large for the container")
+      io.Error(error) => report(1, "{error}")
     }
-
-    return io.report(1, "cutter: {system.unquoted_line(message)}")
   }
 
   0

@@ -1,6 +1,6 @@
 // These tests run the real main on a simulated machine.
 import server/scenarios {
-  CommandResult, check_all_or_nothing, read_file_bytes, run_command, write_file,
+  CommandResult, check_all_or_nothing, check_concurrent, read_file_bytes, run_command, write_file,
 }
 
 fn with_tool(scene: fn()) { scenarios.run(main, autostart: false, scene) }
@@ -14,8 +14,8 @@ fn output_of(arguments: Str) -> Text {
 
 fn bytes_of(path: Str) -> List<u8> { read_file_bytes(path) else panic("{path} is missing") }
 
-fn refusal(message: Str) -> CommandResult {
-  CommandResult { exit_code: 1, stderr: "cutter: {message}\n" }
+fn refusal(message: Str, exit_code: Int = 1) -> CommandResult {
+  CommandResult { exit_code, stderr: "cutter: {message}\n" }
 }
 
 test "the seed decides the match" with scenarios {
@@ -77,4 +77,47 @@ test "a file that isn't whole is refused" with scenarios {
 
     expect run_command("info absent") == refusal("\"absent\": no such file or folder")
   })
+}
+
+fn with_match(scene: fn()) {
+  with_tool(() => {
+    _ = output_of("generate -o match --length 6")
+    scene()
+  })
+}
+
+test "a highlight has its tables first, and plays for as long as its ranges" with scenarios {
+  with_match(() => {
+    expect output_of("cut match 4.5-6 1-1.25 -o clip --languages ta") == ""
+    expect bytes_of("clip").starts_with("CRICKET1TABL")
+    lines = output_of("info clip").lines()
+    expect lines[0] == "plays for 0:00:01.750"
+    expect lines[3].starts_with("picture ") and lines[4].starts_with("ta ") and lines[5] == ""
+  })
+}
+
+test "a refused cut leaves the match and the old highlight alone" with scenarios {
+  with_match(() => {
+    before = bytes_of("match")
+    write_file("clip", "old")
+    expect run_command("cut match -o clip") == refusal("there are no ranges to cut")
+    expect run_command("cut match 1-2 5-6.001 -o clip")
+      == refusal("0:00:05.000-0:00:06.001 runs past the end, at 0:00:06.000")
+    expect run_command("cut match 1-2 -o clip --languages en,fr")
+      == refusal("there's no commentary in fr, only in en, hi, ta")
+    expect run_command("cut match 2-1 -o clip")
+      == refusal("\"2-1\" isn't a range: it has to end after it starts", exit_code: 2)
+    expect run_command("cut match 1-2 -o ./match")
+      == refusal("--out is the file that's being cut", exit_code: 2)
+    expect bytes_of("match") == before and bytes_of("clip") == "old".bytes
+  })
+}
+
+test "whatever fails, a highlight is written whole or not at all" with scenarios {
+  with_match(() => check_all_or_nothing("cut match 1-1.1 -o clip"))
+}
+
+test "a cut beside another command acts as if one ran after the other" with scenarios {
+  other = each("cut match 3-3.1 -o clip", "generate -o match --length 2 --seed 2")
+  with_match(() => check_concurrent("cut match 1-1.1 -o clip", other))
 }

@@ -6,7 +6,9 @@ import ./runs { Positive }
 
 // Cuts highlights from a cricket match, without decoding it.
 pub type Command =
-  | generate(Generate)    // write a sample match, and print a range for each wicket
+  | generate(Generate)  // write a sample match, and print a range for each wicket
+  // join ranges such as 12:30-12:48.5 into a highlight
+  | cut(file: cli.File, ranges: List<Text>, Cut)
   | info(file: cli.File)  // print a file's tracks and its edit list
 
 pub Command is cli.Cli
@@ -21,6 +23,13 @@ pub data Generate {
 pub Generate is cli.Cli {
   out as "-o --out", length as "--length TIME", languages as "--languages LIST"
 }
+
+pub data Cut {
+  out: cli.File,          // where to write the highlight
+  languages: Languages?,  // the commentaries to keep, such as en,hi (all by default)
+}
+
+pub Cut is cli.Cli { out as "-o --out", languages as "--languages LIST" }
 
 pub data Length { ms: Positive }
 
