@@ -2,6 +2,8 @@
 import server/scenarios {
   CommandResult, check_all_or_nothing, check_concurrent, read_file_bytes, run_command, write_file,
 }
+import ./fixtures
+import ./player
 
 fn with_tool(scene: fn()) { scenarios.run(main, autostart: false, scene) }
 
@@ -120,4 +122,43 @@ test "whatever fails, a highlight is written whole or not at all" with scenarios
 test "a cut beside another command acts as if one ran after the other" with scenarios {
   other = each("cut match 3-3.1 -o clip", "generate -o match --length 2 --seed 2")
   with_match(() => check_concurrent("cut match 1-1.1 -o clip", other))
+}
+
+// Cuts ranges of milliseconds, and has the plain player check every millisecond of the result.
+fn cut_and_play(source: Str, out: Str, ranges: [(Int, Int)], languages: [Text]) {
+  words = ranges.map(((start, end)) => "{Clip { start, end }}").join(" ")
+  _ = output_of("cut {source} {words} -o {out} --languages {languages.join(",")}")
+  player.expect_highlight(bytes_of(out), bytes_of(source), ranges, languages)
+}
+
+fn random_ranges(edit rng: random.Rng, count: Int, length: Int, longest: Int) -> List<(Int, Int)> {
+  List.filled_by(count, _ => {
+    start = rng.below(length)
+    (start, rng.between(start + 1, min(start + longest, length)))
+  })
+}
+
+test "ranges may overlap, repeat, come in any order and touch either end" with scenarios {
+  ranges = [(5900, 6000), (0, 1), (1999, 2300), (2000, 2040), (2000, 2040), (2040, 2041)]
+  with_match(() => cut_and_play("match", "clip", ranges, ["ta", "en", "hi"]))
+}
+
+test "nothing drifts over 500 joins" with scenarios {
+  var rng = random.new(1)
+  ranges = random_ranges(edit rng, 501, length: 6000, longest: 7)
+  with_match(() => cut_and_play("match", "clip", ranges, ["en", "hi"]))
+}
+
+test "odd files play as they should when they're cut, and cut again" (seed: Int) with scenarios {
+  var rng = random.new(seed)
+  length = rng.between(1, 150)
+  first = random_ranges(edit rng, rng.between(1, 4), length, longest: 60)
+  joined = first.sum(((start, end)) => end - start)
+  second = random_ranges(edit rng, rng.between(1, 3), joined, longest: joined)
+  source = fixtures.odd_file(edit rng, length)
+  with_tool(() => {
+    write_file("match", source)
+    cut_and_play("match", "clip", first, ["hi", "en"])
+    cut_and_play("clip", "again", second, ["en"])
+  })
 }
