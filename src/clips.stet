@@ -19,6 +19,20 @@ pub fn Clip.parse(text: Str) -> Clip fails Mistake {
   Clip { start, end }
 }
 
+pub data BadLine { number: Int, mistake: Mistake }
+
+// Reads a range from each line. A # begins a comment, and blank lines are skipped.
+pub fn parse_list(text: Str) -> List<Clip> fails BadLine {
+  var clips = List<Clip>()
+  for index, line in text.trim_prefix("\u{feff}").lines() {
+    (range, _) = line.cut('#')
+    if range.is_blank() { continue }
+    clips.push(Clip.parse(range) catch mistake { fail BadLine { number: index + 1, mistake } })
+  }
+
+  clips
+}
+
 pub Clip is Shown {
   fn text(self) -> Text { "{format_time(@start)}-{format_time(@end)}" }
 }

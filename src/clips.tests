@@ -26,3 +26,9 @@ test "a range is two times in order" {
   expect Clip.parse(each("-5", "5-", "1-2-3")) fails :not_a_time
   expect Clip.parse(each("5-5", "6-5")) fails :empty_range
 }
+
+test "a list may have comments, blank lines and Windows line ends" {
+  expect parse_list("\u{feff}# day one\r\n\r\n5-6  # bowled\r\n 1-2")
+    == [Clip { start: 5000, end: 6000 }, Clip { start: 1000, end: 2000 }]
+  expect parse_list("1-2\n\n3") fails BadLine { number: 3, mistake: :not_a_range }
+}

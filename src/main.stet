@@ -29,8 +29,9 @@ fn generate(options: Generate) {
 }
 
 fn cut(path: Path, ranges: [Text], options: Cut) {
-  wanted = ranges.map(range => parse_range(range))
   out = options.out.path()
+  var wanted = ranges.map(range => parse_range(range))
+  if options.clips is some(list) { wanted += read_ranges(list.path(), out) }
   if io.is_same_file(path, out) {
     fail BadRequest { message: "--out is the file that's being cut" }
   }
@@ -50,6 +51,20 @@ fn cut(path: Path, ranges: [Text], options: Cut) {
 fn parse_range(text: Str) -> Clip fails BadRequest {
   Clip.parse(text) catch mistake {
     fail BadRequest { message: "\"{text}\" isn't a range: {mistake.message}" }
+  }
+}
+
+// Reads standard input if there's no path.
+fn read_ranges(path: Path?, out: Path) -> List<Clip> {
+  if path is some(list) and io.is_same_file(list, out) {
+    fail BadRequest { message: "--out is the --clips file" }
+  }
+
+  text = io.reader_or_stdin(path).read_all().utf8_lossy()
+  clips.parse_list(text) catch line {
+    fail BadRequest {
+      message: "line {line.number} of --clips isn't a range: {line.mistake.message}",
+    }
   }
 }
 

@@ -162,3 +162,29 @@ test "odd files play as they should when they're cut, and cut again" (seed: Int)
     cut_and_play("clip", "again", second, ["en"])
   })
 }
+
+test "the wickets that generate prints can be cut as they are" with scenarios {
+  with_tool(() => {
+    write_file("wickets", output_of("generate -o match --length 0.3"))
+    _ = output_of("cut match --clips wickets -o clip")
+    expect output_of("info clip").starts_with("plays for 0:00:03.000")
+  })
+}
+
+test "listed ranges come after those on the command line" with scenarios {
+  with_match(() => {
+    expect run_command("cut match --clips - 3-3.1 -o clip", input: "1-1.2\n") == CommandResult {}
+    ranges = [(3000, 3100), (1000, 1200)]
+    player.expect_highlight(bytes_of("clip"), bytes_of("match"), ranges, ["en", "hi", "ta"])
+  })
+}
+
+test "a list of ranges is checked, and never overwritten" with scenarios {
+  with_match(() => {
+    write_file("list", "1-2\n4-3\n")
+    expect run_command("cut match --clips list -o clip")
+      == refusal("line 2 of --clips isn't a range: it has to end after it starts", exit_code: 2)
+    expect run_command("cut match --clips list -o list")
+      == refusal("--out is the --clips file", exit_code: 2)
+  })
+}

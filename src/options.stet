@@ -25,11 +25,14 @@ pub Generate is cli.Cli {
 }
 
 pub data Cut {
-  out: cli.File,          // where to write the highlight
-  languages: Languages?,  // the commentaries to keep, such as en,hi (all by default)
+  out: cli.File,           // where to write the highlight
+  clips: cli.FileOrDash?,  // more ranges, one on each line, or - for standard input
+  languages: Languages?,   // the commentaries to keep, such as en,hi (all by default)
 }
 
-pub Cut is cli.Cli { out as "-o --out", languages as "--languages LIST" }
+pub Cut is cli.Cli {
+  out as "-o --out", clips as "--clips FILE", languages as "--languages LIST"
+}
 
 pub data Length { ms: Positive }
 
