@@ -70,7 +70,8 @@ fn read_ranges(path: Path?, out: Path) -> List<Clip> {
 
 fn info(path: Path) {
   file = io.open(path)
-  io.write_stdout(summary.describe(Source.read(file).recording))
+  description = summary.describe(Source.read(file).recording)
+  io.with_stdout(add => add(description))
 }
 
 fn run(command: Command) {

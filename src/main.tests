@@ -188,3 +188,11 @@ test "a list of ranges is checked, and never overwritten" with scenarios {
       == refusal("--out is the --clips file", exit_code: 2)
   })
 }
+
+test "info ends quietly when its reader goes away" with scenarios {
+  with_match(() => {
+    process = scenarios.start_command("info match")
+    process.close_output()
+    expect process.wait_for_exit(1m) == 141
+  })
+}

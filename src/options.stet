@@ -26,7 +26,7 @@ pub Generate is cli.Cli {
 
 pub data Cut {
   out: cli.File,           // where to write the highlight
-  clips: cli.FileOrDash?,  // more ranges, one on each line, or - for standard input
+  clips: cli.FileOrDash?,  // more ranges, one on each line
   languages: Languages?,   // the commentaries to keep, such as en,hi (all by default)
 }
 
