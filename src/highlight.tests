@@ -1,6 +1,9 @@
+import crc
 import random
 import ./fixtures { six_sample_track, table_of }
 import ./generator
+import ./summary
+import ./tables
 
 fn silent() -> Recording {
   Recording.of(table_of([700]), [six_sample_track(:picture)], 57)
@@ -36,4 +39,27 @@ test "what the source doesn't have is refused" {
   expect plan(silent(), [], []) fails Refusal.no_clips
   expect plan(silent(), [whole, Clip { start: 0, end: 701 }], []) fails Refusal.past_the_end(_, 700)
   expect plan(silent(), [whole], ["en"]) fails Refusal.missing_language("en", [])
+}
+
+// The checksum hides most damage from the checks behind it, so this test mends it.
+test "tables that are wrong in one byte are refused, or else cut without a panic" {
+  tracks = [six_sample_track(:picture), six_sample_track(:commentary("en"))]
+  sound = tables.encode(Recording.of(table_of([700]), tracks, 57))
+  for at in 4..sound.size {
+    for byte in 0..256 {
+      var bytes = copy sound[4..]
+      bytes[at - 4] = u8(byte)
+      source = tables.decode(concat([crc.crc32(0, bytes).be_bytes(), bytes]), 57) catch _ {
+        continue
+      }
+
+      ranges = [
+        Clip { start: source.length() / 2, end: source.length() },
+        Clip { start: 0, end: 1 },
+      ]
+      highlight = plan(source, ranges, source.languages())
+      expect highlight.spans.all(span => span.offset >= 12 and span.offset + span.size <= 57)
+      expect summary.describe(source).starts_with("plays for")
+    }
+  }
 }

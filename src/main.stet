@@ -29,6 +29,9 @@ fn generate(options: Generate) {
 }
 
 fn cut(path: Path, ranges: [Text], options: Cut) {
+  // Nothing is saved over the file that's being cut.
+  claim before io.save_with(saved, _, _) { io.is_same_file(path, saved) returned false }
+
   out = options.out.path()
   var wanted = ranges.map(range => parse_range(range))
   if options.clips is some(list) { wanted += read_ranges(list.path(), out) }

@@ -1,4 +1,5 @@
 // These tests run the real main on a simulated machine.
+import sim
 import server/scenarios {
   CommandResult, check_all_or_nothing, check_concurrent, read_file_bytes, run_command, write_file,
 }
@@ -194,5 +195,28 @@ test "info ends quietly when its reader goes away" with scenarios {
     process = scenarios.start_command("info match")
     process.close_output()
     expect process.wait_for_exit(1m) == 141
+  })
+}
+
+test "a match that's overwritten during a cut never gives a mixed highlight" with scenarios {
+  with_match(() => {
+    _ = output_of("generate -o other --length 7 --seed 2")
+    _ = output_of("cut match 1-1.1 -o from_match")
+    _ = output_of("cut other 1-1.1 -o from_other")
+    operation = each(1..=50)
+    (result, overwritten) = sim.pause_at_file_operation(
+      operation,
+      1m,
+      () => run_command("cut match 1-1.1 -o clip"),
+      _ => write_file("match", bytes_of("other")),
+    )
+
+    if operation == 50 { expect overwritten is none }  // So no operation was left out.
+    if read_file_bytes("clip") is some(clip) {
+      expect result.exit_code == 0
+      expect clip == bytes_of("from_match") or clip == bytes_of("from_other")
+    } else {
+      expect result.exit_code == 1 and overwritten is not none
+    }
   })
 }
