@@ -19,7 +19,19 @@ expect_text() {
 }
 
 expect_exit 0 "$PROGRAM" generate -o match.crk
-expect_text out '# wicket 10,'
+mv out wickets.txt
+
+expect_exit 0 "$PROGRAM" cut match.crk --clips wickets.txt --languages en,hi -o wickets.crk
+expect_exit 0 "$PROGRAM" info wickets.crk
+expect_text out 'plays for 0:03:20.000'
+
+# Cutting the whole of a highlight gives the same file.
+expect_exit 0 "$PROGRAM" cut wickets.crk 0-3:20 -o same.crk
+cmp wickets.crk same.crk
+
+ln -s match.crk link.crk
+expect_exit 2 "$PROGRAM" cut match.crk 1-2 -o link.crk
+expect_text err "the file that's being cut"
 
 expect_exit 1 "$PROGRAM" generate -o missing/match.crk
 expect_text err 'no such file or folder'
