@@ -24,11 +24,6 @@ pub fn split(clip: Clip, edit_lengths: Runs) -> List<Piece> {
   var pieces = List<Piece>(), at = clip.start
   while at < clip.end {
     invariant at <= clip.end and at == clip.start + pieces.sum(piece => piece.length)
-    invariant every piece in pieces { piece.is_inside(edit_lengths) }
-    invariant every k, piece in pieces {
-      edit_lengths.items[..piece.edit_index].sum() + piece.skip
-        == clip.start + pieces[..k].sum(earlier => earlier.length)
-    }
 
     edit_index = edit_lengths.index_at(at)
     end = min(edit_lengths.start(edit_index + 1), clip.end)

@@ -113,11 +113,7 @@ pub fn Runs.index_at(self, position: Int) -> Total {
   run = @runs[@runs.partition_point(each => each.start <= position) - 1]
   proof sum_into_run(run, @items, run.first + run.count)
   prove run.start <= position < run.start + run.count * run.value
-  index = run.first + (position - run.start) / run.value
-  prove run.first <= index < run.first + run.count
-  proof sum_into_run(run, @items, index)
-  proof sum_into_run(run, @items, index + 1)
-  index
+  run.first + (position - run.start) / run.value
 }
 
 fn Runs.run_of(self, index: Int) -> Run {

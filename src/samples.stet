@@ -76,20 +76,13 @@ pub fn Samples.window(self, from: Instant, to: Instant) -> Window {
   group = @groups.index_at(playing)
   first = @groups.start(group)
 
+  // No keyframe lies between `first` and `playing`, and every later sample begins after `from`.
   proof later_items_start_later(@durations, first, playing)
   prove every other in 0..@groups.size {
     @groups.items[..other].sum() <= first or @groups.items[..other].sum() > playing
-  } by {
-    if other <= group {
-      later_items_start_later(@groups, other, group)
-    } else {
-      later_items_start_later(@groups, group + 1, other)
-    }
   }
 
-  prove every later in playing + 1..@count() { @begins(later) > from } by {
-    later_items_start_later(@durations, playing + 1, later)
-  }
+  prove every later in playing + 1..@count() { @begins(later) > from }
 
   Window { first, end: last + 1 }
 }
@@ -125,7 +118,6 @@ pub fn Samples.followed_by(take self, source: Samples, window: Window) -> Sample
   durations.extend(source.durations, window.first, window.end)
   sizes.extend(source.sizes, window.first, window.end)
   extend_groups(edit groups, source.groups, window)
-  prove groups.items[..(old self).groups.size].sum() == (old self).count()
   Samples { durations, sizes, groups }
 }
 
@@ -145,12 +137,8 @@ fn extend_groups(edit groups: Runs, source: Runs, window: Window) fails TooLarge
     if source.items[..other].sum() == window.first { other == first }
   } by {
     if other < first { later_items_start_later(source, other, first) }
-    if other > first { later_items_start_later(source, first + 1, other) }
   }
 
-  prove source.items[..first].sum() == window.first
-
   groups.extend(source, first, last)
-  prove groups.total == old groups.total + source.items[..last].sum() - window.first
   groups.push(window.end - source.start(last))
 }

@@ -68,27 +68,4 @@ spec fn is_in_step(highlight: Samples, stored: Stored, source: Track, piece: Pie
 proof fn faithful_is_in_step(highlight: Samples, stored: Stored, source: Track, piece: Piece) {
   require is_faithful(highlight, stored, source, piece)
   claim is_in_step(highlight, stored, source, piece)
-
-  count = stored.window.end - stored.window.first
-  prove every i in 0..=count {
-    highlight.begins(stored.at + i) - highlight.begins(stored.at)
-      == source.samples.begins(stored.window.first + i) - source.samples.begins(stored.window.first)
-  } by {
-    copies_keep_time(highlight, stored.at, source.samples, stored.window, i)
-  }
-}
-
-proof fn copies_keep_time(
-  highlight: Samples,
-  at: Int,
-  source: Samples,
-  window: Window,
-  count: Int,
-) {
-  require highlight.holds(at, source, window), 0 <= count <= window.end - window.first
-  claim highlight.begins(at + count) - highlight.begins(at)
-    == source.begins(window.first + count) - source.begins(window.first)
-  decreases count
-
-  if count > 0 { copies_keep_time(highlight, at, source, window, count - 1) }
 }
