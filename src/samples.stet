@@ -28,10 +28,18 @@ pub fn Samples.of(take durations: Runs, take sizes: Runs, take groups: Runs) -> 
   Samples { durations, sizes, groups }
 }
 
-pub fn Samples.count(self) -> Total { @durations.size }
+pub fn Samples.count(self) -> Total {
+  claim result == @durations.items.size
+
+  @durations.size
+}
 
 // Returns when the last sample ends.
-pub fn Samples.end(self) -> Instant { @durations.total * per_tick }
+pub fn Samples.end(self) -> Instant {
+  claim result == @begins(@count())
+
+  @durations.total * per_tick
+}
 
 pub fn Samples.start(self, sample: Int) -> Instant {
   require 0 <= sample <= @count()
