@@ -16,3 +16,16 @@
 5. I get the languages that I asked for, and no others.
 6. A cut never harms the match, and never leaves half a highlight file.
 7. A file whose tables are damaged is refused, and not cut wrongly.
+
+## Other rules
+- A range includes its start and leaves out its end, and can't be empty. A cut needs at least one.
+- Ranges may overlap or repeat. Each is stored in full, and none are merged or sorted.
+- Ranges on the command line come before those from `--clips`.
+- A highlight's times are those that a viewer sees, so cutting it again never shows a lead-in. A range
+  that crosses a join becomes an edit for each side, and each is stored from its own keyframe.
+- Commentary is stored from its own last keyframe, which in a generated match is any sample.
+- A highlight's languages come in the order that they're asked for. Naming one twice is refused.
+- `--out` replaces a file that's there, unless it's the match or the `--clips` file.
+- A match and `--out` have to be files, and not pipes.
+- A generated match has ten wickets, one in each tenth. A wicket's range runs from 12 s before it to
+  8 s after, or as much of that as the match has. The same options give the same file.
