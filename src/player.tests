@@ -1,5 +1,6 @@
 // A slow and plain player, written from FORMAT.md. It shares no code with the program, so that it
 // can judge what the program writes.
+import crc
 import cursor { Cursor }
 
 // Times are in thousandths of a tick.
@@ -26,7 +27,10 @@ fn expanded(edit input: Cursor) -> List<Int> {
 }
 
 fn load(file: [u8]) -> Movie {
-  var input = cursor.new(section(file, "TABL")[16..]), tracks = List<Track>()
+  index = section(file, "TABL")
+  expect index.load_be32(12) == crc.crc32(0, index[16..])
+
+  var input = cursor.new(index[16..]), tracks = List<Track>()
   edit_lengths = expanded(edit input)
   for _ in 0..number(edit input) {
     language = input.length_prefixed().utf8_lossy()
