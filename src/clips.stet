@@ -54,7 +54,8 @@ pub fn parse_time(text: Str) -> Millis? {
 }
 
 pub fn format_time(time: Millis) -> Text {
-  seconds = time / 1000
-  minutes = seconds / 60
-  "{minutes / 60}:{(minutes % 60).zero_pad(2)}:{(seconds % 60).zero_pad(2)}.{(time % 1000).zero_pad(3)}"
+  hours = time / 3_600_000
+  minutes = time / 60_000 % 60
+  seconds = time / 1000 % 60
+  "{hours}:{minutes.zero_pad(2)}:{seconds.zero_pad(2)}.{(time % 1000).zero_pad(3)}"
 }
