@@ -1,6 +1,6 @@
 // Small values that several files of tests share.
 import random { Rng }
-import ./chunks { Chunks, Layout }
+import ./chunks { Chunks }
 import ./recording { Recording, Role, Track }
 import ./runs { Runs }
 import ./samples { Samples }
@@ -24,26 +24,36 @@ pub fn six_sample_track(role: Role) -> Track {
   Track { role, rate: 100, samples: six_samples(), chunks, edit_starts: [0] }
 }
 
-// Returns a file that's far less regular than a generated match. It has a picture, en and hi, and
-// lasts for `length` ms. Its clocks are odd, its commentary has keyframes, and its chunks are badly
-// interleaved.
-pub fn odd_file(edit rng: Rng, length: Int) -> List<u8> {
+// Returns tables that are far less regular than a generated match's. They have a picture, en and
+// hi, and last for `length` ms. The clocks are odd, the commentary has keyframes, and the chunks
+// are badly interleaved, with unused bytes before, between and after them.
+pub fn odd_recording(edit rng: Rng, length: Int) -> Recording {
   roles: List<Role> = [:picture, :commentary("en"), :commentary("hi")]
   rates = roles.map(_ => rng.choice([1, 7, 25, 999, 1000, 44_100, 0xffff_ffff]) else never)
   all_samples = rates.map(rate => odd_samples(edit rng, rate, length))
-  layout = odd_layout(edit rng, all_samples)
+  (all_chunks, data_size) = odd_layout(edit rng, all_samples)
   tracks = List.filled_by(roles.size, i => Track {
     role: roles[i],
     rate: rates[i],
     samples: all_samples[i],
-    chunks: layout.tracks[i],
+    chunks: all_chunks[i],
     edit_starts: [0],
   })
 
-  recording = Recording.of(table_of([length]), tracks, layout.section_size)
-  data = concat(["DATA", u64(recording.data_size).be_bytes(), rng.bytes(recording.sample_bytes())])
-  index = tables.encode(recording)
-  concat(["CRICKET1", data, "TABL", u64(12 + index.size).be_bytes(), index])
+  Recording.of(table_of([length]), tracks, data_size)
+}
+
+// Returns a file for an odd recording, with its tables first or last. Even its unused bytes are
+// random, so a cut that takes one in place of a sample's is noticed.
+pub fn odd_file(edit rng: Rng, length: Int) -> List<u8> {
+  recording = odd_recording(edit rng, length)
+  data = section("DATA", rng.bytes(recording.sample_bytes()))
+  index = section("TABL", tables.encode(recording))
+  concat(["CRICKET1", if rng.chance(0.5) { data + index } else { index + data }])
+}
+
+pub fn section(tag: Str, contents: [u8]) -> List<u8> {
+  concat([tag, u64(12 + contents.size).be_bytes(), contents])
 }
 
 fn odd_samples(edit rng: Rng, rate: Int, length: Int) -> Samples {
@@ -60,17 +70,27 @@ fn odd_samples(edit rng: Rng, rate: Int, length: Int) -> Samples {
   Samples.of(durations, sizes, groups) else panic("they agree")
 }
 
-fn odd_layout(edit rng: Rng, tracks: [Samples]) -> Layout {
-  var layout = Layout(tracks.size)
-  while layout.tracks.sum(chunks => chunks.lengths.total) < tracks.sum(samples => samples.count()) {
+// Returns each track's chunks, and the size of the data section.
+fn odd_layout(edit rng: Rng, tracks: [Samples]) -> (List<Chunks>, Int) {
+  var placed = tracks.map(_ => Chunks { lengths: Runs(), steps: Runs() })
+  var offset = 12 + odd_gap(edit rng)
+  while placed.sum(chunks => chunks.lengths.total) < tracks.sum(samples => samples.count()) {
     track = rng.below(tracks.size)
     sizes = tracks[track].sizes
-    first = layout.tracks[track].lengths.total
+    edit chunks = placed[track]
+    first = chunks.lengths.total
     end = min(first + rng.between(1, 5), sizes.size)
     if first < end {
-      layout.place(track, end - first, sizes.start(end) - sizes.start(first))
+      chunks.lengths.push(end - first)
+      chunks.steps.push(offset - chunks.steps.total)
+      offset += sizes.start(end) - sizes.start(first) + odd_gap(edit rng)
     }
   }
 
-  layout
+  (placed, offset)
+}
+
+// Half of the chunks have no gap after them, since a cut reads such neighbors together.
+fn odd_gap(edit rng: Rng) -> Int {
+  if rng.chance(0.5) { 0 } else { rng.between(1, 5) }
 }

@@ -22,6 +22,13 @@ test "a clip's bytes are copied from its keyframe on" {
   expect highlight.recording.tracks[0].chunks.steps.runs == table_of([12, 11, 7]).runs
 }
 
+test "unused bytes are left behind, even by a cut of the whole file" {
+  highlight = plan(silent(), [Clip { start: 0, end: 700 }], [])
+  expect highlight.spans
+    == [Span { offset: 12, size: 10 }, Span { offset: 30, size: 13 }, Span { offset: 50, size: 7 }]
+  expect highlight.recording.sample_bytes() == 30
+}
+
 test "the whole of a match is one span" {
   source = five_seconds()
   expect plan(source, [Clip { start: 0, end: 5000 }], source.languages()).spans
