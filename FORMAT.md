@@ -33,7 +33,8 @@ Then each track has:
 | edit starts | numbers | For each edit, where it begins in this track, in thousandths of a tick. |
 
 Offsets count from the tag of `DATA`, so the tables are the same wherever they're put. A track's
-chunks are in order, and don't overlap.
+chunks are in order. No two chunks overlap, whether they're in one track or in two, and a file in
+which any do is damaged. There may be unused bytes before, between and after the chunks.
 
 ## Playing it
 The edits play one after another. At `t` milliseconds into an edit, each track is at

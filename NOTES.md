@@ -6,6 +6,9 @@
   cut quick by reading just the tables and the clips' own bytes.
 - **What should a range that runs past the end of the match give?** It's refused, since a clip that's
   silently shorter than was asked for could miss the wicket.
+- **May two tracks share bytes?** SPEC.md doesn't say. A file in which they do is refused as damaged,
+  since one track would be playing the other's samples, and nothing says which. So a recorder can't
+  save space by storing one silence for two languages.
 
 ## Rules that must always hold
 1. Every clip's stored picture begins at the last keyframe at or before the start that I asked for.
@@ -24,6 +27,7 @@
 - A highlight's times are those that a viewer sees, so cutting it again never shows a lead-in. A range
   that crosses a join becomes an edit for each side, and each is stored from its own keyframe.
 - Commentary is stored from its own last keyframe, which in a generated match is any sample.
+- Bytes of the match that belong to no sample are allowed, and are never copied to a highlight.
 - A highlight's languages come in the order that they're asked for. Naming one twice is refused.
 - `--out` replaces a file that's there, unless it's the match or the `--clips` file.
 - A match and `--out` have to be files, and not pipes.

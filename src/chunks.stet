@@ -13,18 +13,23 @@ pub data Chunks {
 // Some samples of one chunk, and the bytes that they take up.
 pub data Extent { samples: Positive, offset: Int, size: Positive }
 
-// Whether the chunks hold just these samples, and lie in order inside the section without overlap.
+// Whether the chunks hold just these samples, and the first and the last are inside the section.
+// The others lie between those two, unless some overlap.
 pub fn Chunks.fit(self, sizes: Runs, section_size: Int) -> Bool {
   if @lengths.total != sizes.size or @steps.size != @lengths.size { return false }
+  if @lengths.size == 0 { return true }
 
-  var free_from = section_header_size
-  for chunk in 0..@lengths.size {
-    extent = @extent(sizes, chunk, @lengths.start(chunk), @lengths.start(chunk + 1))
-    if extent.offset < free_from or extent.offset + extent.size > section_size { return false }
-    free_from = extent.offset + extent.size
-  }
+  last = @lengths.size - 1
+  end = @start(last) + sizes.total - @bytes_before(sizes, last)
+  @start(0) >= section_header_size and end <= section_size
+}
 
-  true
+// Returns the offset of a chunk's first byte.
+pub fn Chunks.start(self, chunk: Int) -> Total { @steps.start(chunk + 1) }
+
+// Returns how many of the track's bytes are in the chunks before this one.
+pub fn Chunks.bytes_before(self, sizes: Runs, chunk: Int) -> Total {
+  sizes.start(@lengths.start(chunk))
 }
 
 // Returns where the window's samples are, with an extent for each chunk that has some of them.
@@ -40,10 +45,10 @@ pub fn Chunks.locate(self, sizes: Runs, window: Window) -> List<Extent> {
 }
 
 fn Chunks.extent(self, sizes: Runs, chunk: Int, first: Int, end: Int) -> Extent {
-  skipped = sizes.start(first) - sizes.start(@lengths.start(chunk))
+  skipped = sizes.start(first) - @bytes_before(sizes, chunk)
   Extent {
     samples: end - first,
-    offset: @steps.start(chunk + 1) + skipped,
+    offset: @start(chunk) + skipped,
     size: sizes.start(end) - sizes.start(first),
   }
 }

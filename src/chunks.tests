@@ -19,9 +19,8 @@ test "chunks have to end inside the section" {
   expect not three_chunks().fit(sizes(), 56)
 }
 
-test "chunks can't overlap each other or the header" {
+test "chunks can't overlap the header" {
   expect Chunks { ..three_chunks(), steps: table_of([12, 10, 13]) }.fit(sizes(), 99)
-  expect not Chunks { ..three_chunks(), steps: table_of([12, 9, 14]) }.fit(sizes(), 99)
   expect not Chunks { ..three_chunks(), steps: table_of([11, 18, 20]) }.fit(sizes(), 99)
 }
 

@@ -18,10 +18,17 @@ pub fn six_samples() -> Samples {
   Samples.of(durations, table_of([9, 1, 2, 8, 3, 7]), table_of([3, 2, 1])) else panic("they agree")
 }
 
-// It lasts for 700 ms, and its last chunk ends at byte 57.
-pub fn six_sample_track(role: Role) -> Track {
-  chunks = Chunks { lengths: table_of([2, 3, 1]), steps: table_of([12, 18, 20]) }
+// It lasts for 700 ms. Its chunks are spread over 45 bytes from `offset`, so by default the last
+// ends at byte 57.
+pub fn six_sample_track(role: Role, offset: Int = 12) -> Track {
+  chunks = Chunks { lengths: table_of([2, 3, 1]), steps: table_of([offset, 18, 20]) }
   Track { role, rate: 100, samples: six_samples(), chunks, edit_starts: [0] }
+}
+
+// A picture and then a commentary, in a data section of 102 bytes.
+pub fn two_track_recording() -> Recording {
+  tracks = [six_sample_track(:picture), six_sample_track(:commentary("en"), offset: 57)]
+  Recording.of(table_of([700]), copy tracks, 102)
 }
 
 // Returns tables that are far less regular than a generated match's. They have a picture, en and

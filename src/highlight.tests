@@ -1,6 +1,6 @@
 import crc
 import random
-import ./fixtures { six_sample_track, table_of }
+import ./fixtures { six_sample_track, table_of, two_track_recording }
 import ./generator
 import ./summary
 import ./tables
@@ -50,13 +50,12 @@ test "what the source doesn't have is refused" {
 
 // The checksum hides most damage from the checks behind it, so this test mends it.
 test "tables that are wrong in one byte are refused, or else cut without a panic" {
-  tracks = [six_sample_track(:picture), six_sample_track(:commentary("en"))]
-  sound = tables.encode(Recording.of(table_of([700]), tracks, 57))
+  sound = tables.encode(two_track_recording())
   for at in 4..sound.size {
     for byte in 0..256 {
       var bytes = copy sound[4..]
       bytes[at - 4] = u8(byte)
-      source = tables.decode(concat([crc.crc32(0, bytes).be_bytes(), bytes]), 57) catch _ {
+      source = tables.decode(concat([crc.crc32(0, bytes).be_bytes(), bytes]), 102) catch _ {
         continue
       }
 
@@ -65,7 +64,7 @@ test "tables that are wrong in one byte are refused, or else cut without a panic
         Clip { start: 0, end: 1 },
       ]
       highlight = plan(source, ranges, source.languages())
-      expect highlight.spans.all(span => span.offset >= 12 and span.offset + span.size <= 57)
+      expect highlight.spans.all(span => span.offset >= 12 and span.offset + span.size <= 102)
       expect summary.describe(source).starts_with("plays for")
     }
   }

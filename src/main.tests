@@ -1,4 +1,5 @@
 // These tests run the real main on a simulated machine.
+import crc
 import sim
 import server/scenarios {
   CommandResult, check_all_or_nothing, check_concurrent, read_file_bytes, run_command, write_file,
@@ -79,6 +80,28 @@ test "a file that isn't whole is refused" with scenarios {
     }
 
     expect run_command("info absent") == refusal("\"absent\": no such file or folder")
+  })
+}
+
+// A picture and a commentary that each have one sample of 4 bytes. The picture's is at offset 12.
+fn file_with_commentary_at(offset: u8) -> List<u8> {
+  one_sample: List<u8> = [1, 1, 1, 1, 1, 4, 1, 1, 1, 1, 1, 1]  // Every table but the offsets.
+  picture = concat([[0, 25], one_sample, [1, 1, 12, 0]])
+  english = concat([[2, 'e', 'n', 25], one_sample, [1, 1, offset, 0]])
+  tables = concat([[1, 1, 40, 2], picture, english])
+  index = fixtures.section("TABL", concat([crc.crc32(0, tables).be_bytes(), tables]))
+  concat(["CRICKET1", fixtures.section("DATA", "pictcomm"), index])
+}
+
+test "a file whose picture and commentary share bytes is refused" with scenarios {
+  with_tool(() => {
+    write_file("damaged", file_with_commentary_at(each(12, 15)))
+    shared = refusal("can't read the input: two of its chunks are on the same bytes")
+    expect run_command("cut damaged 0-0.04 -o clip") == shared
+    expect run_command("info damaged") == shared and read_file_bytes("clip") is none
+
+    write_file("match", file_with_commentary_at(16))
+    cut_and_play("match", "clip", [(0, 40)], ["en"])
   })
 }
 

@@ -1,5 +1,6 @@
 // All the tables of one file, which may be a whole match or a highlight.
 import ./chunks { Chunks, section_header_size }
+import ./overlap
 import ./runs { Runs, Total }
 import ./samples { Instant, Samples }
 
@@ -38,6 +39,7 @@ pub table Damage   | message: Str {
   bad_tracks       | "it doesn't have a picture track and then one track for each language"
   bad_counts       | "a track's tables disagree about the number of samples"
   bad_chunks       | "a track's chunks don't fit its samples or the data section"
+  shared_bytes     | "two of its chunks are on the same bytes"
   bad_edits        | "its edit list is empty, or runs past the end of a track"
 }
 
@@ -49,6 +51,7 @@ pub fn Recording.of(
   roles = tracks.map(track => track.role)
   if roles.first() is not some(:picture) or Set.of(roles).size < roles.size { fail :bad_tracks }
   if not tracks.all(track => track.chunks.fit(track.samples.sizes, data_size)) { fail :bad_chunks }
+  if not overlap.chunks_are_apart(tracks) { fail :shared_bytes }
   if edit_lengths.size == 0 or not tracks.all(track => track.has_samples_for(edit_lengths)) {
     fail :bad_edits
   }

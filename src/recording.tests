@@ -1,7 +1,8 @@
 import ./fixtures { six_sample_track, table_of }
 
 fn with_roles(roles: [Role]) -> Recording {
-  Recording.of(table_of([700]), roles.map(role => six_sample_track(role)), 57)
+  tracks = List.filled_by(roles.size, i => six_sample_track(roles[i], offset: 12 + 45 * i))
+  Recording.of(table_of([700]), tracks, 12 + 45 * roles.size)
 }
 
 fn with_edits(lengths: [Int], starts: [Instant]) -> Recording {

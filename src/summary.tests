@@ -3,8 +3,12 @@ import ./recording { Track }
 
 test "each track and each edit has a line" {
   picture = Track { ..six_sample_track(:picture), edit_starts: [25_000, 40_000] }
-  english = Track { ..picture, role: :commentary("en") }
-  expect describe(Recording.of(table_of([100, 250]), [picture, english], 57)).lines() == [
+  english = Track {
+    ..six_sample_track(:commentary("en"), offset: 57),
+    edit_starts: picture.edit_starts,
+  }
+
+  expect describe(Recording.of(table_of([100, 250]), [picture, english], 102)).lines() == [
     "plays for 0:00:00.350",
     "",
     "track    rate  samples  keyframes  chunks  bytes",

@@ -1,9 +1,4 @@
-import ./fixtures { six_sample_track, table_of }
-
-fn small_recording() -> Recording {
-  tracks = [six_sample_track(:picture), six_sample_track(:commentary("en"))]
-  Recording.of(table_of([700]), copy tracks, 57)
-}
+import ./fixtures { two_track_recording }
 
 // The tables of a picture with three samples, at 25 ticks a second. They're worked out by hand.
 const by_hand: List<u8> = [
@@ -31,16 +26,16 @@ test "the format, worked by hand" {
 }
 
 test "commentary survives a round trip" {
-  bytes = encode(small_recording())
-  decoded = decode(bytes, 57)
+  bytes = encode(two_track_recording())
+  decoded = decode(bytes, 102)
   expect decoded.tracks.map(track => track.role) == [:picture, :commentary("en")]
   expect encode(decoded) == bytes
 }
 
 test "a flipped bit is caught by the checksum" {
-  var bytes = encode(small_recording())
+  var bytes = encode(two_track_recording())
   bytes[each(0..bytes.size)] ^= 4
-  expect decode(bytes, 57) fails :bad_checksum
+  expect decode(bytes, 102) fails :bad_checksum
 }
 
 test "tables that are too short or too long are refused" {
