@@ -1,6 +1,6 @@
 // All the tables of one file, which may be a whole match or a highlight.
-import ./chunks { Chunks, section_header_size }
-import ./overlap
+import ./chunks { Chunks, later_chunks_begin_later, no_chunk_is_empty, section_header_size }
+import ./overlap { begins_after, no_chunks_overlap }
 import ./runs { Runs, Total }
 import ./samples { Instant, Samples }
 
@@ -28,7 +28,26 @@ pub type Recording {
   pub readonly tracks: List<Track>,
   pub readonly data_size: Total,  // The size of the data section, with its header.
 }
-  claim every track in @tracks { track.covers(@edit_lengths) }
+  claim is_sound(@edit_lengths, @tracks, @data_size)
+
+// Whether the tables keep the rules of FORMAT.md that their types don't already.
+pub spec fn is_sound(edit_lengths: Runs, tracks: [Track], data_size: Int) -> Bool {
+  has_sound_roles(tracks)
+    and (every track in tracks {
+      track.chunks.hold(track.samples.sizes)
+        and track.chunks.are_inside(track.samples.sizes, data_size)
+    })
+    and no_chunks_overlap(tracks)
+    and edit_lengths.size > 0
+    and every track in tracks { track.covers(edit_lengths) }
+}
+
+// Whether the picture is first, and no role comes twice.
+pub spec fn has_sound_roles(tracks: [Track]) -> Bool {
+  tracks.size > 0 and tracks[0].role is :picture and every later in 0..tracks.size {
+    every earlier in 0..later { tracks[earlier].role != tracks[later].role }
+  }
+}
 
 pub table Damage   | message: Str {
   not_a_recording  | "it isn't a match or a highlight file"
@@ -48,15 +67,34 @@ pub fn Recording.of(
   take tracks: List<Track>,
   data_size: Total,
 ) -> Recording fails Damage {
-  roles = tracks.map(track => track.role)
-  if roles.first() is not some(:picture) or Set.of(roles).size < roles.size { fail :bad_tracks }
+  claim succeeds == is_sound(old edit_lengths, old tracks, data_size)
+  claim if succeeds {
+    result.edit_lengths == old edit_lengths
+      and result.tracks == old tracks
+      and result.data_size == data_size
+  }
+
+  if not roles_are_sound(tracks) { fail :bad_tracks }
   if not tracks.all(track => track.chunks.fit(track.samples.sizes, data_size)) { fail :bad_chunks }
   if not overlap.chunks_are_apart(tracks) { fail :shared_bytes }
   if edit_lengths.size == 0 or not tracks.all(track => track.has_samples_for(edit_lengths)) {
     fail :bad_edits
   }
 
+  prove every index, track in tracks {
+    track.chunks.are_inside(track.samples.sizes, data_size)
+  } by {
+    all_are_inside(tracks, index, data_size)
+  }
+
   Recording { edit_lengths, tracks, data_size }
+}
+
+fn roles_are_sound(tracks: [Track]) -> Bool {
+  claim result == has_sound_roles(tracks)
+
+  roles = tracks.map(track => track.role)
+  roles.first() is some(:picture) and Set.of(roles).size == roles.size
 }
 
 // Returns how many milliseconds it plays for.
@@ -90,5 +128,32 @@ pub fn Role.label(self) -> Text {
   match self {
     :picture => "picture"
     :commentary(language) => language
+  }
+}
+
+// If no chunks overlap, a track's all lie between its first and its last.
+proof fn all_are_inside(tracks: [Track], index: Int, data_size: Int) {
+  require 0 <= index < tracks.size
+  require every track in tracks { track.chunks.hold(track.samples.sizes) }
+  require no_chunks_overlap(tracks)
+
+  spec chunks = tracks[index].chunks
+  spec sizes = tracks[index].samples.sizes
+  spec last = chunks.lengths.size - 1
+
+  require if last >= 0 {
+    section_header_size <= chunks.begins(0) and chunks.ends(sizes, last) <= data_size
+  }
+
+  claim chunks.are_inside(sizes, data_size)
+
+  prove every chunk in 0..=last {
+    chunks.begins(0) <= chunks.begins(chunk)
+      and chunks.ends(sizes, chunk) <= chunks.ends(sizes, last)
+  } by {
+    later_chunks_begin_later(chunks, 0, chunk)
+    later_chunks_begin_later(chunks, chunk, last)
+    no_chunk_is_empty(chunks, sizes, last)
+    if chunk < last { begins_after(tracks, index, chunk, index, last) }
   }
 }

@@ -94,10 +94,17 @@ pub fn Runs.item(self, index: Int) -> Positive {
   @run_of(index).value
 }
 
+// The sum of the items before an index. Unlike a slice, it has a value for any index.
+pub spec fn Runs.sum_before(self, index: Int) -> Int {
+  opaque
+
+  @items[..index.clamp(0, @items.size)].sum()
+}
+
 // Returns where an item begins, which is the sum of those before it.
 pub fn Runs.start(self, index: Int) -> Total {
   require 0 <= index <= @size
-  claim result == @items[..index].sum()
+  claim result == @items[..index].sum() and result == @sum_before(index)
 
   if index == @size { return @total }
   run = @run_of(index)
@@ -137,4 +144,12 @@ pub proof fn later_items_start_later(table: Runs, earlier: Int, later: Int) {
   decreases later
 
   if later > earlier { later_items_start_later(table, earlier, later - 1) }
+}
+
+pub proof fn sums_grow(table: Runs, earlier: Int, later: Int) {
+  require 0 <= earlier <= later <= table.size
+  claim table.sum_before(earlier) + (later - earlier) <= table.sum_before(later)
+  claim table.sum_before(0) == 0 and table.sum_before(table.size) == table.total
+
+  later_items_start_later(table, earlier, later)
 }
