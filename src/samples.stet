@@ -1,4 +1,6 @@
 // The tables that describe one track's samples, and the rule for which of them a clip has to store.
+part proofs/samples
+
 import ./runs { Runs, Total, TooLarge, later_items_start_later, max_total }
 
 // A time on one track's clock, in thousandths of a tick. At any clock rate, a millisecond is a
@@ -50,8 +52,10 @@ pub fn Samples.start(self, sample: Int) -> Instant {
 
 pub spec fn Samples.begins(self, sample: Int) -> Int { @durations.items[..sample].sum() * per_tick }
 
-pub spec fn Samples.is_keyframe(self, sample: Int) -> Bool {
-  any group in 0..@groups.size { @groups.items[..group].sum() == sample }
+pub spec fn Samples.is_keyframe(self, sample: Int) -> Bool { begins_group(@groups, sample) }
+
+pub spec fn begins_group(groups: Runs, sample: Int) -> Bool {
+  any group in 0..groups.size { groups.items[..group].sum() == sample }
 }
 
 // Whether the window holds all that's needed to play from one instant to another, and no more.
@@ -96,7 +100,7 @@ pub fn Samples.window(self, from: Instant, to: Instant) -> Window {
 }
 
 // Whether the samples from `at` on have the durations and sizes of those in the source's window,
-// and begin with a keyframe.
+// begin with a keyframe, and have neither lost a later keyframe nor gained one.
 pub spec fn Samples.holds(self, at: Int, source: Samples, window: Window) -> Bool {
   end = at + window.end - window.first
   0 <= at
@@ -105,6 +109,9 @@ pub spec fn Samples.holds(self, at: Int, source: Samples, window: Window) -> Boo
     and @durations.items[at..end] == source.durations.items[window.first..window.end]
     and @sizes.items[at..end] == source.sizes.items[window.first..window.end]
     and @is_keyframe(at)
+    and every sample in at..end {
+      @is_keyframe(sample) == source.is_keyframe(window.first + sample - at)
+    }
 }
 
 // Returns these samples, followed by those in a window of the source that begins with a keyframe.
@@ -116,10 +123,12 @@ pub fn Samples.followed_by(take self, source: Samples, window: Window) -> Sample
         == (old self).durations.items + source.durations.items[window.first..window.end]
       and result.sizes.items
         == (old self).sizes.items + source.sizes.items[window.first..window.end]
-      and (every sample: Int {
-        if (old self).is_keyframe(sample) { result.is_keyframe(sample) }
+      and (every sample in 0..(old self).count() {
+        result.is_keyframe(sample) == (old self).is_keyframe(sample)
       })
-      and result.is_keyframe((old self).count())
+      and every sample in (old self).count()..result.count() {
+        result.is_keyframe(sample) == source.is_keyframe(window.first + sample - (old self).count())
+      }
   }
 
   var durations = take @durations, sizes = take @sizes, groups = take @groups
@@ -132,21 +141,39 @@ pub fn Samples.followed_by(take self, source: Samples, window: Window) -> Sample
 // The window may end partway through its last group, which is then shortened.
 fn extend_groups(edit groups: Runs, source: Runs, window: Window) fails TooLarge {
   require window.end <= source.total
-  proved require any group in 0..source.size { source.items[..group].sum() == window.first }
+  proved require begins_group(source, window.first)
   claim if succeeds {
     groups.total == old groups.total + window.end - window.first
-      and groups.size > old groups.size
-      and groups.items[..old groups.size] == old groups.items
+      and (every sample in 0..old groups.total {
+        begins_group(groups, sample) == begins_group(old groups, sample)
+      })
+      and every sample in old groups.total..groups.total {
+        begins_group(groups, sample)
+          == begins_group(source, window.first + sample - old groups.total)
+      }
   }
 
   first = source.index_at(window.first)
   last = source.index_at(window.end - 1)
-  prove every other in 0..source.size {
-    if source.items[..other].sum() == window.first { other == first }
-  } by {
-    if other < first { later_items_start_later(source, other, first) }
-  }
-
+  proof only_one_start_in_group(source, first, window.first)
   groups.extend(source, first, last)
   groups.push(window.end - source.start(last))
+  prove every sample in 0..old groups.total {
+    begins_group(groups, sample) == begins_group(old groups, sample)
+  } by {
+    same_groups_begin_alike(groups, 0, old groups, 0, (old groups).size - 1, sample)
+  }
+
+  prove every sample in old groups.total..groups.total {
+    begins_group(groups, sample) == begins_group(source, window.first + sample - old groups.total)
+  } by {
+    same_groups_begin_alike(
+      groups,
+      (old groups).size,
+      source,
+      first,
+      last - first,
+      sample - old groups.total,
+    )
+  }
 }

@@ -16,6 +16,9 @@ pub fn splice(track: Track, pieces: [Piece]) -> Spliced fails TooLarge {
       and every k, piece in pieces { is_faithful(result.samples, result.stored[k], track, piece) }
   }
 
+  // It stores each piece separately, and nothing else.
+  claim if succeeds { are_back_to_back(result.stored, result.samples.count()) }
+
   // No drift: in every clip, each sample comes just as long after the clip's start as it did in the
   // source. That holds for each track, so the tracks stay together.
   claim if succeeds {
@@ -24,7 +27,7 @@ pub fn splice(track: Track, pieces: [Piece]) -> Spliced fails TooLarge {
 
   var samples = Samples.empty(), stored = List<Stored>()
   for done, piece in pieces {
-    invariant stored.size == done
+    invariant stored.size == done and are_back_to_back(stored, samples.count())
     invariant every k in 0..done { is_faithful(samples, stored[k], track, pieces[k]) }
 
     from = track.edit_starts[piece.edit_index] + piece.skip * track.rate
@@ -55,6 +58,17 @@ spec fn is_faithful(highlight: Samples, stored: Stored, source: Track, piece: Pi
     and highlight.holds(stored.at, source.samples, stored.window)
     and stored.edit_start - highlight.begins(stored.at)
       == from - source.samples.begins(stored.window.first)
+}
+
+spec fn are_back_to_back(stored: [Stored], count: Int) -> Bool {
+  count == count_before(stored, stored.size)
+    and every k, each in stored { each.at == count_before(stored, k) }
+}
+
+// How many samples there are up to the end of the piece before this one.
+spec fn count_before(stored: [Stored], piece: Int) -> Int {
+  previous = stored.get(piece - 1) else return 0
+  previous.at + previous.window.end - previous.window.first
 }
 
 spec fn is_in_step(highlight: Samples, stored: Stored, source: Track, piece: Piece) -> Bool {
