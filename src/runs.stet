@@ -32,6 +32,9 @@ pub type Runs {
   claim every i in 1..@runs.size { @runs[i].first == @runs[i - 1].first + @runs[i - 1].count }
   claim every run in @runs { describes(run, @items) }
 
+  // Equal neighbors share a run, so there's only one way to store a table.
+  claim every i in 1..@runs.size { @runs[i].value != @runs[i - 1].value }
+
 spec fn describes(run: Run, items: [Int]) -> Bool {
   run.first + run.count <= items.size
     and run.start == items[..run.first].sum()
@@ -39,7 +42,7 @@ spec fn describes(run: Run, items: [Int]) -> Bool {
 }
 
 pub fn Runs.new() -> Runs {
-  claim result.size == 0
+  claim result.size == 0 and result.runs.is_empty()
 
   Runs {}
 }
@@ -55,6 +58,9 @@ pub spec fn repeated(value: Int, count: Int) -> [Int] {
 pub fn Runs.push(edit self, value: Positive, count: Positive = 1) fails TooLarge {
   claim fails == (old @total + count * value > max_total)
   claim if succeeds { @items == old @items + repeated(value, count) }
+  claim if succeeds and (old @runs).last()?.value != value {
+    @runs == old @runs + [Run { count, value, first: old @size, start: old @total }]
+  }
 
   total = @total + i128(count) * value
   if total > max_total { fail TooLarge {} }
@@ -152,4 +158,30 @@ pub proof fn sums_grow(table: Runs, earlier: Int, later: Int) {
   claim table.sum_before(0) == 0 and table.sum_before(table.size) == table.total
 
   later_items_start_later(table, earlier, later)
+}
+
+// If one table has the first runs of another, the next run goes on from where it ends.
+pub proof fn next_run_follows(head: Runs, whole: Runs) {
+  require head.runs.size < whole.runs.size, head.runs == whole.runs[..head.runs.size]
+
+  spec next = whole.runs[head.runs.size]
+  claim next.first == head.size and next.start == head.total
+  claim head.total + next.count * next.value <= max_total
+  claim head.runs.last()?.value != next.value
+
+  runs_decide_items(head, whole)
+  sum_into_run(next, whole.items, next.first + next.count)
+  later_items_start_later(whole, next.first + next.count, whole.size)
+}
+
+pub proof fn runs_decide_items(head: Runs, whole: Runs) {
+  require head.runs.size <= whole.runs.size, head.runs == whole.runs[..head.runs.size]
+  claim head.size <= whole.size and head.items == whole.items[..head.size]
+  claim if head.runs.size == whole.runs.size { head == whole }
+
+  prove every index in 0..head.size {
+    index < whole.size and head.items[index] == whole.items[index]
+  } by {
+    prove describes(head.run_of(index), whole.items)
+  }
 }

@@ -1,4 +1,7 @@
-import ./fixtures { two_track_recording }
+import random
+import ./fixtures { odd_recording, two_track_recording }
+import ./generator
+import ./runs { max_total }
 
 // The tables of a picture with three samples, at 25 ticks a second. They're worked out by hand.
 const by_hand: List<u8> = [
@@ -30,6 +33,48 @@ test "commentary survives a round trip" {
   decoded = decode(bytes, 102)
   expect decoded.tracks.map(track => track.role) == [:picture, :commentary("en")]
   expect encode(decoded) == bytes
+}
+
+// A table has a field that's only for proofs, so tracks have no `==`.
+fn fields(track: Track) -> (Role, Rate, List<List<Run>>, List<Instant>) {
+  Track { role, rate, samples, chunks, edit_starts } = track
+  all_tables = [samples.durations, samples.sizes, samples.groups, chunks.lengths, chunks.steps]
+  (role, rate, all_tables.map(table => table.runs), edit_starts)
+}
+
+fn expect_round_trip(recording: Recording) {
+  decoded = decode(encode(recording), recording.data_size)
+  expect decoded.edit_lengths.runs == recording.edit_lengths.runs
+  expect decoded.tracks.map(track => fields(track)) == recording.tracks.map(track => fields(track))
+}
+
+test "odd tables and generated matches survive a round trip" (seed: Int) {
+  var rng = random.new(seed)
+  length = rng.between(1, 150)
+  expect_round_trip(odd_recording(edit rng, length))
+  expect_round_trip(generator.invent_match(edit rng, 30 * length, ["en", "tam"]))
+}
+
+fn one_run(value: Positive, count: Positive = 1) -> Runs {
+  var table = Runs()
+  table.push(value, count)
+  table
+}
+
+test "the largest numbers survive a round trip" {
+  count = max_total - 12
+  samples =
+    Samples.of(one_run(1, count), one_run(1, count), one_run(count)) else panic("they agree")
+  rate = 0xffff_ffff
+  picture = Track {
+    role: :picture,
+    rate,
+    samples,
+    chunks: Chunks { lengths: one_run(count), steps: one_run(12) },
+    edit_starts: [count * 1000 - rate, 0],
+  }
+
+  expect_round_trip(Recording.of(one_run(1, count: 2), [picture], max_total))
 }
 
 test "a flipped bit is caught by the checksum" {
