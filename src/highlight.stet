@@ -1,15 +1,21 @@
 // Plans a highlight: its tables, and which of the source's bytes go after them.
 import ./chunks { Extent, Layout }
 import ./clips { Clip, format_time }
-import ./pieces { Piece }
+import ./pieces { Piece, play_all }
 import ./recording { Language, Recording, Track }
 import ./runs { Runs, TooLarge }
-import ./splice { Spliced, splice }
+import ./splice { Spliced, Stored, is_splice, splice }
 
 // Bytes to copy from the source's data section.
 pub data Span { offset: Int, size: Int }
 
-pub data Highlight { recording: Recording, spans: List<Span> }
+pub data Highlight {
+  recording: Recording,
+  spans: List<Span>,
+  pieces: ProofOnly<List<Piece>>,  // For each edit, what it shows of the source.
+  // For each track and each edit, the samples that it stores.
+  stored: ProofOnly<List<List<Stored>>>,
+}
 
 pub type Refusal =
   | no_clips
@@ -29,11 +35,39 @@ pub fn Refusal.message(self) -> Text {
 // The languages have to be distinct.
 pub fn plan(source: Recording, clips: [Clip], languages: [Language]) -> Highlight
     fails Refusal | TooLarge {
+  claim fails Refusal
+    == (clips.is_empty()
+      or (any clip in clips { clip.end > source.length() })
+      or any language in languages { not has_language(source, language) })
+
+  // It has the picture, and then just the languages that were asked for.
+  claim if succeeds {
+    tracks = result.recording.tracks
+    tracks.size == 1 + languages.size
+      and tracks[0].role is :picture
+      and every i, language in languages { tracks[1 + i].role == :commentary(language) }
+  }
+
+  // Its edits are the clips, in order.
+  claim if succeeds {
+    play_all(result.pieces, clips, source.edit_lengths)
+      and result.recording.edit_lengths.items == result.pieces.map(piece => Int(piece.length))
+      and result.recording.length() == clips.sum(clip => clip.end - clip.start)
+  }
+
+  // Each track is cut from the source's track in the same role.
+  claim if succeeds {
+    result.stored.size == result.recording.tracks.size
+      and every t, track in result.recording.tracks {
+        any original in source.tracks {
+          is_cut_from(track, original, result.pieces, result.stored[t])
+        }
+      }
+  }
+
   chosen = choose_tracks(source, languages)
   all_pieces = find_pieces(source, clips)
-  var edit_lengths = Runs()
-  for piece in all_pieces { edit_lengths.push(piece.length) }
-
+  edit_lengths = lengths_of(all_pieces)
   spliced = chosen.map(index => splice(source.tracks[index], all_pieces))
   var layout = Layout(chosen.size), spans = List<Span>()
   for piece in 0..all_pieces.size {
@@ -43,27 +77,42 @@ pub fn plan(source: Recording, clips: [Clip], languages: [Language]) -> Highligh
     }
   }
 
-  var tracks = List<Track>()
-  for track, rebuilt in take spliced {
-    original = source.tracks[chosen[track]]
-    tracks.push(Track {
-      role: original.role,
-      rate: original.rate,
-      edit_starts: rebuilt.stored.map(stored => stored.edit_start),
-      samples: take rebuilt.samples,
-      chunks: layout.tracks[track],
-    })
-  }
-
+  spec stored = spliced.map(rebuilt => rebuilt.stored)
+  tracks = assemble(source, chosen, spliced, layout)
   recording = Recording.of(edit_lengths, tracks, layout.section_size) catch damage {
     panic("a sound source gives a sound highlight, but {damage.message}")
   }
 
-  Highlight { recording, spans }
+  prove every t, track in recording.tracks {
+    is_cut_from(track, source.tracks[chosen[t]], all_pieces, stored[t])
+  }
+
+  Highlight { recording, spans, pieces: proof_only(all_pieces), stored: proof_only(stored) }
+}
+
+spec fn has_language(source: Recording, language: Language) -> Bool {
+  any track in source.tracks { track.role == :commentary(language) }
+}
+
+pub spec fn is_cut_from(track: Track, original: Track, pieces: [Piece], stored: [Stored]) -> Bool {
+  track.role == original.role
+    and track.rate == original.rate
+    and track.edit_starts == stored.map(each => each.edit_start)
+    and is_splice(track.samples, stored, original, pieces)
 }
 
 // Returns the positions in the source of the picture, and then of each language.
 fn choose_tracks(source: Recording, languages: [Language]) -> List<Int> fails Refusal {
+  claim fails == any language in languages { not has_language(source, language) }
+  claim if succeeds {
+    result.size == 1 + languages.size
+      and result[0] == 0
+      and (every index in result { 0 <= index < source.tracks.size })
+      and every i, language in languages {
+        source.tracks[result[1 + i]].role == :commentary(language)
+      }
+  }
+
   var chosen: List<Int> = [0]
   for language in languages {
     index = source.tracks.find_where(track => track.role == :commentary(language))
@@ -80,7 +129,54 @@ fn find_pieces(source: Recording, clips: [Clip]) -> List<Piece> fails Refusal {
     fail :past_the_end(late, source.length())
   }
 
-  clips.flat_map(clip => pieces.split(clip, source.edit_lengths))
+  pieces.split_all(clips, source.edit_lengths)
+}
+
+fn lengths_of(all_pieces: [Piece]) -> Runs fails TooLarge {
+  claim if succeeds {
+    result.items == all_pieces.map(piece => Int(piece.length))
+      and result.total == all_pieces.sum(piece => piece.length)
+  }
+
+  var lengths = Runs()
+  for done, piece in all_pieces {
+    invariant lengths.items == all_pieces[..done].map(each => Int(each.length))
+
+    lengths.push(piece.length)
+  }
+
+  lengths
+}
+
+fn assemble(
+  source: Recording,
+  chosen: [Int],
+  take spliced: List<Spliced>,
+  layout: Layout,
+) -> List<Track> {
+  require chosen.size == spliced.size == layout.tracks.size
+  proved require every index in chosen { 0 <= index < source.tracks.size }
+  claim result.size == chosen.size and every t, track in result {
+    track.role == source.tracks[chosen[t]].role
+      and track.rate == source.tracks[chosen[t]].rate
+      and track.edit_starts == (old spliced)[t].stored.map(stored => stored.edit_start)
+      and track.samples == (old spliced)[t].samples
+      and track.chunks == layout.tracks[t]
+  }
+
+  var tracks = List<Track>()
+  for track, rebuilt in take spliced {
+    original = source.tracks[chosen[track]]
+    tracks.push(Track {
+      role: original.role,
+      rate: original.rate,
+      edit_starts: rebuilt.stored.map(stored => stored.edit_start),
+      samples: take rebuilt.samples,
+      chunks: layout.tracks[track],
+    })
+  }
+
+  tracks
 }
 
 // Returns where one piece's samples are, each with the number of its track in the highlight. They

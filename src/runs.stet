@@ -107,6 +107,10 @@ pub spec fn Runs.sum_before(self, index: Int) -> Int {
   @items[..index.clamp(0, @items.size)].sum()
 }
 
+pub spec fn Runs.has_start_at(self, position: Int) -> Bool {
+  any index in 0..@size { @items[..index].sum() == position }
+}
+
 // Returns where an item begins, which is the sum of those before it.
 pub fn Runs.start(self, index: Int) -> Total {
   require 0 <= index <= @size
@@ -183,5 +187,18 @@ pub proof fn runs_decide_items(head: Runs, whole: Runs) {
     index < whole.size and head.items[index] == whole.items[index]
   } by {
     prove describes(head.run_of(index), whole.items)
+  }
+}
+
+pub proof fn only_one_start_in_item(table: Runs, index: Int, position: Int) {
+  require 0 <= index < table.size
+  require table.items[..index].sum() <= position < table.items[..index + 1].sum()
+  claim table.has_start_at(position) == (position == table.items[..index].sum())
+
+  prove every other in 0..table.size {
+    if table.items[..other].sum() == position { other == index }
+  } by {
+    if other < index { later_items_start_later(table, other, index) }
+    if other > index { later_items_start_later(table, index + 1, other) }
   }
 }

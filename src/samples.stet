@@ -1,7 +1,7 @@
 // The tables that describe one track's samples, and the rule for which of them a clip has to store.
 part proofs/samples
 
-import ./runs { Runs, Total, TooLarge, later_items_start_later, max_total }
+import ./runs { Runs, Total, TooLarge, later_items_start_later, max_total, only_one_start_in_item }
 
 // A time on one track's clock, in thousandths of a tick. At any clock rate, a millisecond is a
 // whole number of these, so a cut never has to round.
@@ -52,11 +52,7 @@ pub fn Samples.start(self, sample: Int) -> Instant {
 
 pub spec fn Samples.begins(self, sample: Int) -> Int { @durations.items[..sample].sum() * per_tick }
 
-pub spec fn Samples.is_keyframe(self, sample: Int) -> Bool { begins_group(@groups, sample) }
-
-pub spec fn begins_group(groups: Runs, sample: Int) -> Bool {
-  any group in 0..groups.size { groups.items[..group].sum() == sample }
-}
+pub spec fn Samples.is_keyframe(self, sample: Int) -> Bool { @groups.has_start_at(sample) }
 
 // Whether the window holds all that's needed to play from one instant to another, and no more.
 pub spec fn Samples.is_window_for(self, window: Window, from: Int, to: Int) -> Bool {
@@ -141,31 +137,30 @@ pub fn Samples.followed_by(take self, source: Samples, window: Window) -> Sample
 // The window may end partway through its last group, which is then shortened.
 fn extend_groups(edit groups: Runs, source: Runs, window: Window) fails TooLarge {
   require window.end <= source.total
-  proved require begins_group(source, window.first)
+  proved require source.has_start_at(window.first)
   claim if succeeds {
     groups.total == old groups.total + window.end - window.first
       and (every sample in 0..old groups.total {
-        begins_group(groups, sample) == begins_group(old groups, sample)
+        groups.has_start_at(sample) == (old groups).has_start_at(sample)
       })
       and every sample in old groups.total..groups.total {
-        begins_group(groups, sample)
-          == begins_group(source, window.first + sample - old groups.total)
+        groups.has_start_at(sample) == source.has_start_at(window.first + sample - old groups.total)
       }
   }
 
   first = source.index_at(window.first)
   last = source.index_at(window.end - 1)
-  proof only_one_start_in_group(source, first, window.first)
+  proof only_one_start_in_item(source, first, window.first)
   groups.extend(source, first, last)
   groups.push(window.end - source.start(last))
   prove every sample in 0..old groups.total {
-    begins_group(groups, sample) == begins_group(old groups, sample)
+    groups.has_start_at(sample) == (old groups).has_start_at(sample)
   } by {
     same_groups_begin_alike(groups, 0, old groups, 0, (old groups).size - 1, sample)
   }
 
   prove every sample in old groups.total..groups.total {
-    begins_group(groups, sample) == begins_group(source, window.first + sample - old groups.total)
+    groups.has_start_at(sample) == source.has_start_at(window.first + sample - old groups.total)
   } by {
     same_groups_begin_alike(
       groups,

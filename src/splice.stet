@@ -11,19 +11,7 @@ pub data Stored { window: Window, at: Total, edit_start: Instant }
 pub data Spliced { samples: Samples, stored: List<Stored> }
 
 pub fn splice(track: Track, pieces: [Piece]) -> Spliced fails TooLarge {
-  claim if succeeds {
-    result.stored.size == pieces.size
-      and every k, piece in pieces { is_faithful(result.samples, result.stored[k], track, piece) }
-  }
-
-  // It stores each piece separately, and nothing else.
-  claim if succeeds { are_back_to_back(result.stored, result.samples.count()) }
-
-  // No drift: in every clip, each sample comes just as long after the clip's start as it did in the
-  // source. That holds for each track, so the tracks stay together.
-  claim if succeeds {
-    every k, piece in pieces { is_in_step(result.samples, result.stored[k], track, piece) }
-  }
+  claim if succeeds { is_splice(result.samples, result.stored, track, pieces) }
 
   var samples = Samples.empty(), stored = List<Stored>()
   for done, piece in pieces {
@@ -48,6 +36,23 @@ pub fn splice(track: Track, pieces: [Piece]) -> Spliced fails TooLarge {
   }
 
   Spliced { samples, stored }
+}
+
+pub spec fn is_splice(
+  highlight: Samples,
+  stored: [Stored],
+  source: Track,
+  pieces: [Piece],
+) -> Bool {
+  opaque
+
+  stored.size == pieces.size
+    and (every k, piece in pieces { is_faithful(highlight, stored[k], source, piece) })
+    // It stores each piece separately, and nothing else.
+    and are_back_to_back(stored, highlight.count())
+    // No drift: in every clip, each sample comes just as long after the clip's start as it did in
+    // the source. That holds for each track, so the tracks stay together.
+    and every k, piece in pieces { is_in_step(highlight, stored[k], source, piece) }
 }
 
 // Whether the highlight stores just the samples that a piece needs, and hides just its lead-in.

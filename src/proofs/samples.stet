@@ -12,27 +12,14 @@ proof fn same_groups_begin_alike(one: Runs, i: Int, other: Runs, j: Int, count: 
 
   require here < one.items[..i + count + 1].sum(), there < other.items[..j + count + 1].sum()
 
-  claim begins_group(one, here) == begins_group(other, there)
+  claim one.has_start_at(here) == other.has_start_at(there)
 
   decreases count
 
   if count > 0 and skip >= one.items[i] {
     same_groups_begin_alike(one, i + 1, other, j + 1, count - 1, skip - one.items[i])
   } else {
-    only_one_start_in_group(one, i, here)
-    only_one_start_in_group(other, j, there)
-  }
-}
-
-proof fn only_one_start_in_group(groups: Runs, group: Int, sample: Int) {
-  require 0 <= group < groups.size
-  require groups.items[..group].sum() <= sample < groups.items[..group + 1].sum()
-  claim begins_group(groups, sample) == (sample == groups.items[..group].sum())
-
-  prove every other in 0..groups.size {
-    if groups.items[..other].sum() == sample { other == group }
-  } by {
-    if other < group { later_items_start_later(groups, other, group) }
-    if other > group { later_items_start_later(groups, group + 1, other) }
+    only_one_start_in_item(one, i, here)
+    only_one_start_in_item(other, j, there)
   }
 }
