@@ -1,4 +1,6 @@
 // Where a track's samples are in the data section. A chunk is some samples that lie back to back.
+part proofs/chunks
+
 import ./runs { Positive, Runs, TooLarge, Total, sums_grow }
 import ./samples { Window }
 
@@ -11,7 +13,7 @@ pub data Chunks {
 }
 
 // Some samples of one chunk, and the bytes that they take up.
-pub data Extent { samples: Positive, offset: Int, size: Positive }
+pub data Extent { first: Total, samples: Positive, offset: Int, size: Positive }
 
 // Whether each sample has a chunk, and each chunk an offset.
 pub spec fn Chunks.hold(self, sizes: Runs) -> Bool {
@@ -29,6 +31,18 @@ pub spec fn Chunks.ends(self, sizes: Runs, chunk: Int) -> Int {
 // How many bytes the samples from `first` up to `end` have.
 pub spec fn bytes_between(sizes: Runs, first: Int, end: Int) -> Int {
   sizes.sum_before(end) - sizes.sum_before(first)
+}
+
+// Where a sample's first byte is, as FORMAT.md has it.
+pub spec fn Chunks.offset_of(self, sizes: Runs, sample: Int) -> Int {
+  opaque
+
+  chunk = range_list(0, @lengths.size).find_where(each => sample < @first_sample(each + 1)) else 0
+  @begins(chunk) + bytes_between(sizes, @first_sample(chunk), sample)
+}
+
+pub spec fn Chunks.are_in_order(self, sizes: Runs) -> Bool {
+  every chunk in 1..@lengths.size { @ends(sizes, chunk - 1) <= @begins(chunk) }
 }
 
 pub spec fn Chunks.are_inside(self, sizes: Runs, section_size: Int) -> Bool {
@@ -70,10 +84,69 @@ pub fn Chunks.bytes_before(self, sizes: Runs, chunk: Int) -> Total {
   sizes.start(@lengths.start(chunk))
 }
 
+// Whether the extent's samples are where it says, inside a section of this size.
+pub spec fn Chunks.have(self, sizes: Runs, extent: Extent, section_size: Int) -> Bool {
+  opaque
+
+  end = extent.first + extent.samples
+  section_header_size <= extent.offset
+    and extent.offset + extent.size <= section_size
+    and extent.size == bytes_between(sizes, extent.first, end)
+    and every sample in extent.first..end {
+      @offset_of(sizes, sample) == extent.offset + bytes_between(sizes, extent.first, sample)
+    }
+}
+
+// Whether the extents have each of the window's samples once, in order.
+pub spec fn make_up(extents: [Extent], window: Window) -> Bool {
+  window.first + samples_in(extents) == window.end and every k, extent in extents {
+    extent.first == window.first + samples_in(extents[..k])
+      and extent.first + extent.samples <= window.end
+  }
+}
+
+pub spec fn samples_in(extents: [Extent]) -> Int { extents.sum(extent => extent.samples) }
+
 // Returns where the window's samples are, with an extent for each chunk that has some of them.
 pub fn Chunks.locate(self, sizes: Runs, window: Window) -> List<Extent> {
+  proved require @hold(sizes) and @are_in_order(sizes) and window.end <= sizes.size
+  claim make_up(result, window)
+  claim every k in 1..result.size { result[k - 1].offset < result[k].offset }
+  claim every section_size: Total {
+    if @are_inside(sizes, section_size) {
+      every extent in result { @have(sizes, extent, section_size) }
+    }
+  }
+
+  first_chunk = @lengths.index_at(window.first)
+  end_chunk = @lengths.index_at(window.end - 1) + 1
+  prove first_chunk < end_chunk by {
+    if end_chunk <= first_chunk { sums_grow(@lengths, end_chunk, first_chunk) }
+  }
+
   var extents = List<Extent>()
-  for chunk in @lengths.index_at(window.first)..=@lengths.index_at(window.end - 1) {
+  for chunk in first_chunk..end_chunk {
+    invariant window.first + samples_in(extents)
+      == @first_sample(chunk).clamp(window.first, window.end)
+    invariant every k, extent in extents {
+      extent.first == window.first + samples_in(extents[..k])
+        and extent.first + extent.samples <= window.end
+    }
+
+    invariant every k in 1..extents.size { extents[k - 1].offset < extents[k].offset }
+    invariant if extents.last() is some(last) {
+      chunk > 0 and last.offset < @ends(sizes, chunk - 1)
+    }
+
+    invariant every section_size: Total {
+      if @are_inside(sizes, section_size) {
+        every extent in extents { @have(sizes, extent, section_size) }
+      }
+    }
+
+    proof sums_grow(@lengths, first_chunk + 1, chunk + 1)
+    proof sums_grow(@lengths, chunk, end_chunk - 1)
+    proof no_chunk_is_empty(self, sizes, chunk)
     first = max(@lengths.start(chunk), window.first)
     end = min(@lengths.start(chunk + 1), window.end)
     extents.push(@extent(sizes, chunk, first, end))
@@ -83,8 +156,26 @@ pub fn Chunks.locate(self, sizes: Runs, window: Window) -> List<Extent> {
 }
 
 fn Chunks.extent(self, sizes: Runs, chunk: Int, first: Int, end: Int) -> Extent {
+  proved require @hold(sizes) and 0 <= chunk < @lengths.size
+  proved require @first_sample(chunk) <= first < end <= @first_sample(chunk + 1)
+  claim result.first == first and result.samples == end - first
+  claim @begins(chunk) <= result.offset < @ends(sizes, chunk)
+  claim every section_size: Total {
+    if @are_inside(sizes, section_size) { @have(sizes, result, section_size) }
+  }
+
+  proof no_chunk_is_empty(self, sizes, chunk)
+  proof sums_grow(sizes, @first_sample(chunk), first)
+  proof sums_grow(sizes, end, @first_sample(chunk + 1))
+  prove every sample in first..end {
+    @offset_of(sizes, sample) == @begins(chunk) + bytes_between(sizes, @first_sample(chunk), sample)
+  } by {
+    offset_in_chunk(self, sizes, chunk, sample)
+  }
+
   skipped = sizes.start(first) - @bytes_before(sizes, chunk)
   Extent {
+    first,
     samples: end - first,
     offset: @start(chunk) + skipped,
     size: sizes.start(end) - sizes.start(first),
@@ -106,22 +197,4 @@ pub fn Layout.place(edit self, track: Int, samples: Positive, size: Positive) fa
   chunks.lengths.push(samples)
   chunks.steps.push(@section_size - chunks.steps.total)
   @section_size = Total.of(@section_size + size) else fail TooLarge {}
-}
-
-pub proof fn no_chunk_is_empty(chunks: Chunks, sizes: Runs, chunk: Int) {
-  require chunks.hold(sizes), 0 <= chunk < chunks.lengths.size
-  claim 0 <= chunks.first_sample(chunk) < chunks.first_sample(chunk + 1) <= sizes.size
-  claim 0 < chunks.begins(chunk) < chunks.ends(sizes, chunk)
-
-  sums_grow(chunks.steps, 0, chunk + 1)
-  sums_grow(chunks.lengths, 0, chunk)
-  sums_grow(chunks.lengths, chunk + 1, chunks.lengths.size)
-  sums_grow(sizes, chunks.first_sample(chunk), chunks.first_sample(chunk + 1))
-}
-
-pub proof fn later_chunks_begin_later(chunks: Chunks, earlier: Int, later: Int) {
-  require 0 <= earlier <= later < chunks.steps.size
-  claim chunks.begins(earlier) + (later - earlier) <= chunks.begins(later)
-
-  sums_grow(chunks.steps, earlier + 1, later + 1)
 }

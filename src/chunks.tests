@@ -8,10 +8,12 @@ fn three_chunks() -> Chunks {
 }
 
 test "a window may begin and end inside chunks" {
-  expect three_chunks().locate(sizes(), Window { first: 1, end: 4 })
-    == [Extent { samples: 1, offset: 21, size: 1 }, Extent { samples: 2, offset: 30, size: 10 }]
+  expect three_chunks().locate(sizes(), Window { first: 1, end: 4 }) == [
+    Extent { first: 1, samples: 1, offset: 21, size: 1 },
+    Extent { first: 2, samples: 2, offset: 30, size: 10 },
+  ]
   expect three_chunks().locate(sizes(), Window { first: 3, end: 4 })
-    == [Extent { samples: 1, offset: 32, size: 8 }]
+    == [Extent { first: 3, samples: 1, offset: 32, size: 8 }]
 }
 
 test "chunks have to end inside the section" {

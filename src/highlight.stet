@@ -1,13 +1,11 @@
 // Plans a highlight: its tables, and which of the source's bytes go after them.
-import ./chunks { Extent, Layout }
+import ./chunks { Layout }
 import ./clips { Clip, format_time }
 import ./pieces { Piece, play_all }
 import ./recording { Language, Recording, Track }
 import ./runs { Runs, TooLarge }
+import ./spans { Span, lay_out }
 import ./splice { Spliced, Stored, is_splice, splice }
-
-// Bytes to copy from the source's data section.
-pub data Span { offset: Int, size: Int }
 
 pub data Highlight {
   recording: Recording,
@@ -69,14 +67,7 @@ pub fn plan(source: Recording, clips: [Clip], languages: [Language]) -> Highligh
   all_pieces = find_pieces(source, clips)
   edit_lengths = lengths_of(all_pieces)
   spliced = chosen.map(index => splice(source.tracks[index], all_pieces))
-  var layout = Layout(chosen.size), spans = List<Span>()
-  for piece in 0..all_pieces.size {
-    for (track, extent) in extents_of(source, chosen, spliced, piece) {
-      layout.place(track, extent.samples, extent.size)
-      add_span(edit spans, extent)
-    }
-  }
-
+  (layout, spans) = lay_out(source, chosen, spliced, all_pieces)
   spec stored = spliced.map(rebuilt => rebuilt.stored)
   tracks = assemble(source, chosen, spliced, layout)
   recording = Recording.of(edit_lengths, tracks, layout.section_size) catch damage {
@@ -177,34 +168,4 @@ fn assemble(
   }
 
   tracks
-}
-
-// Returns where one piece's samples are, each with the number of its track in the highlight. They
-// keep the source's order, so the tracks stay interleaved and the source is read forward.
-fn extents_of(
-  source: Recording,
-  chosen: [Int],
-  spliced: [Spliced],
-  piece: Int,
-) -> List<(Int, Extent)> {
-  var extents = List<(Int, Extent)>()
-  for track, index in chosen {
-    original = source.tracks[index]
-    window = spliced[track].stored[piece].window
-    for extent in original.chunks.locate(original.samples.sizes, window) {
-      extents.push((track, extent))
-    }
-  }
-
-  extents.sort_by(((_, extent)) => extent.offset)
-  extents
-}
-
-// Neighboring extents share a span, so that they're read together.
-fn add_span(edit spans: List<Span>, extent: Extent) {
-  if edit spans.last() is some(last) and last.offset + last.size == extent.offset {
-    last.size += extent.size
-  } else {
-    spans.push(Span { offset: extent.offset, size: extent.size })
-  }
 }

@@ -157,3 +157,20 @@ proof fn all_are_inside(tracks: [Track], index: Int, data_size: Int) {
     if chunk < last { begins_after(tracks, index, chunk, index, last) }
   }
 }
+
+pub proof fn chunks_are_sound(recording: Recording, index: Int) {
+  require 0 <= index < recording.tracks.size
+
+  spec chunks = recording.tracks[index].chunks
+  spec sizes = recording.tracks[index].samples.sizes
+  claim chunks.hold(sizes)
+    and chunks.are_in_order(sizes)
+    and chunks.are_inside(sizes, recording.data_size)
+
+  prove every chunk in 1..chunks.lengths.size {
+    chunks.ends(sizes, chunk - 1) <= chunks.begins(chunk)
+  } by {
+    later_chunks_begin_later(chunks, chunk - 1, chunk)
+    begins_after(recording.tracks, index, chunk - 1, index, chunk)
+  }
+}

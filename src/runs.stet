@@ -126,6 +126,7 @@ pub fn Runs.start(self, index: Int) -> Total {
 pub fn Runs.index_at(self, position: Int) -> Total {
   require 0 <= position < @total
   claim result < @size and @items[..result].sum() <= position < @items[..result + 1].sum()
+  claim @sum_before(result) <= position < @sum_before(result + 1)
 
   run = @runs[@runs.partition_point(each => each.start <= position) - 1]
   proof sum_into_run(run, @items, run.first + run.count)

@@ -65,13 +65,13 @@ spec fn is_faithful(highlight: Samples, stored: Stored, source: Track, piece: Pi
       == from - source.samples.begins(stored.window.first)
 }
 
-spec fn are_back_to_back(stored: [Stored], count: Int) -> Bool {
+pub spec fn are_back_to_back(stored: [Stored], count: Int) -> Bool {
   count == count_before(stored, stored.size)
     and every k, each in stored { each.at == count_before(stored, k) }
 }
 
 // How many samples there are up to the end of the piece before this one.
-spec fn count_before(stored: [Stored], piece: Int) -> Int {
+pub spec fn count_before(stored: [Stored], piece: Int) -> Int {
   previous = stored.get(piece - 1) else return 0
   previous.at + previous.window.end - previous.window.first
 }
