@@ -189,12 +189,29 @@ pub type Layout {
 }
 
 pub fn Layout.new(track_count: Size) -> Layout {
+  claim result.tracks.size == track_count and result.section_size == section_header_size
+  claim every chunks in result.tracks { chunks.lengths.total == 0 }
+
   Layout { tracks: List.filled(track_count, Chunks { lengths: Runs(), steps: Runs() }) }
 }
 
 pub fn Layout.place(edit self, track: Int, samples: Positive, size: Positive) fails TooLarge {
+  require 0 <= track < @tracks.size
+  claim if succeeds {
+    @section_size == old @section_size + size
+      and @tracks == (old @tracks).with_item_at(track, @tracks[track])
+      and @tracks[track].add_one_to((old @tracks)[track], samples, old @section_size)
+  }
+
   edit chunks = @tracks[track]
   chunks.lengths.push(samples)
   chunks.steps.push(@section_size - chunks.steps.total)
   @section_size = Total.of(@section_size + size) else fail TooLarge {}
+}
+
+// Whether these are the chunks of `before`, and then one of so many samples at an offset.
+pub spec fn Chunks.add_one_to(self, before: Chunks, samples: Int, offset: Int) -> Bool {
+  @lengths.items == before.lengths.items + [samples]
+    and @lengths.total == before.lengths.total + samples
+    and @steps.items == before.steps.items + [offset - before.steps.total]
 }

@@ -1,10 +1,10 @@
 // Plans a highlight: its tables, and which of the source's bytes go after them.
-import ./chunks { Layout }
+import ./chunks { Layout, section_header_size }
 import ./clips { Clip, format_time }
 import ./pieces { Piece, play_all }
 import ./recording { Language, Recording, Track }
 import ./runs { Runs, TooLarge }
-import ./spans { Span, lay_out }
+import ./spans { Span, are_copies, lay_out, origins_of }
 import ./splice { Spliced, Stored, is_splice, splice }
 
 pub data Highlight {
@@ -53,12 +53,18 @@ pub fn plan(source: Recording, clips: [Clip], languages: [Language]) -> Highligh
       and result.recording.length() == clips.sum(clip => clip.end - clip.start)
   }
 
-  // Each track is cut from the source's track in the same role.
+  // The spans are inside the source's data section, and just fill the highlight's.
+  claim if succeeds {
+    (every span in result.spans { span.is_inside(source.data_size) })
+      and result.recording.data_size == section_header_size + origins_of(result.spans).size
+  }
+
+  // Each track is cut from the source's track in the same role, and its samples get their bytes.
   claim if succeeds {
     result.stored.size == result.recording.tracks.size
       and every t, track in result.recording.tracks {
         any original in source.tracks {
-          is_cut_from(track, original, result.pieces, result.stored[t])
+          is_cut_from(track, original, result.pieces, result.stored[t], result.spans)
         }
       }
   }
@@ -75,7 +81,7 @@ pub fn plan(source: Recording, clips: [Clip], languages: [Language]) -> Highligh
   }
 
   prove every t, track in recording.tracks {
-    is_cut_from(track, source.tracks[chosen[t]], all_pieces, stored[t])
+    is_cut_from(track, source.tracks[chosen[t]], all_pieces, stored[t], spans)
   }
 
   Highlight { recording, spans, pieces: proof_only(all_pieces), stored: proof_only(stored) }
@@ -85,11 +91,19 @@ spec fn has_language(source: Recording, language: Language) -> Bool {
   any track in source.tracks { track.role == :commentary(language) }
 }
 
-pub spec fn is_cut_from(track: Track, original: Track, pieces: [Piece], stored: [Stored]) -> Bool {
+pub spec fn is_cut_from(
+  track: Track,
+  original: Track,
+  pieces: [Piece],
+  stored: [Stored],
+  spans: [Span],
+) -> Bool {
   track.role == original.role
     and track.rate == original.rate
     and track.edit_starts == stored.map(each => each.edit_start)
     and is_splice(track.samples, stored, original, pieces)
+    and track.chunks.hold(track.samples.sizes)
+    and are_copies(track.chunks, track.samples.sizes, stored, original, origins_of(spans))
 }
 
 // Returns the positions in the source of the picture, and then of each language.

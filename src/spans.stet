@@ -1,11 +1,15 @@
 // Lays out a highlight's data section, and lists the source's bytes that fill it.
 part proofs/spans
 
-import ./chunks { Extent, Layout, make_up }
+import ./chunks {
+  Chunks, Extent, Layout, bytes_between, make_up, offset_after_adding, samples_in,
+  section_header_size,
+}
 import ./pieces { Piece }
-import ./recording { Recording, chunks_are_sound }
-import ./runs { TooLarge }
-import ./splice { Spliced, is_splice }
+import ./recording { Recording, Track, chunks_are_sound }
+import ./runs { Runs, TooLarge, sums_grow }
+import ./samples { Window }
+import ./splice { Spliced, Stored, are_back_to_back, count_before, is_splice }
 
 // Bytes to copy from the source's data section.
 pub data Span { offset: Int, size: Int }
@@ -26,6 +30,52 @@ pub spec fn are_spliced(
   }
 }
 
+// For each byte that the spans copy, its offset in the source's data section.
+pub spec fn origins_of(spans: [Span]) -> [Int] {
+  opaque
+
+  spans.flat_map(span => range_list(span.offset, span.offset + span.size))
+}
+
+pub spec fn Span.is_inside(self, section_size: Int) -> Bool {
+  section_header_size <= @offset and 0 < @size and @offset + @size <= section_size
+}
+
+// Whether one of a highlight's samples, where its chunks say it is, gets the bytes of one of the
+// source's samples, from where the source's chunks say that is.
+pub spec fn is_copy(
+  chunks: Chunks,
+  sizes: Runs,
+  sample: Int,
+  original: Track,
+  from: Int,
+  origins: [Int],
+) -> Bool {
+  at = chunks.offset_of(sizes, sample) - section_header_size
+  origin = original.chunks.offset_of(original.samples.sizes, from)
+  size = bytes_between(sizes, sample, sample + 1)
+  0 <= at
+    and at + size <= origins.size
+    and every byte in 0..size { origins[at + byte] == origin + byte }
+}
+
+// Whether that holds for every stored sample that the chunks have.
+pub spec fn are_copies(
+  chunks: Chunks,
+  sizes: Runs,
+  stored: [Stored],
+  original: Track,
+  origins: [Int],
+) -> Bool {
+  opaque
+
+  every each in stored {
+    every sample in each.at..min(each.end(), chunks.lengths.total) {
+      is_copy(chunks, sizes, sample, original, each.window.first + sample - each.at, origins)
+    }
+  }
+}
+
 pub fn lay_out(
   source: Recording,
   chosen: [Int],
@@ -33,16 +83,65 @@ pub fn lay_out(
   pieces: [Piece],
 ) -> (Layout, List<Span>) fails TooLarge {
   proved require are_spliced(source, chosen, spliced, pieces)
+  claim if succeeds { is_filled(result.0, result.1, source, chosen, spliced) }
 
   var layout = Layout(chosen.size), spans = List<Span>()
   for piece in 0..pieces.size {
-    for move in moves_of(source, chosen, spliced, piece) {
+    invariant is_filled(layout, spans, source, chosen, spliced)
+    invariant every track, chunks in layout.tracks {
+      chunks.lengths.total == count_before(spliced[track].stored, piece)
+    }
+
+    prove every track, index in chosen {
+      is_stored(spliced[track], piece, source.tracks[index])
+    } by {
+      each_piece_is_stored(spliced[track], source.tracks[index], pieces, piece)
+    }
+
+    moves = moves_of(source, chosen, spliced, piece)
+    for done, move in moves {
+      invariant is_filled(layout, spans, source, chosen, spliced)
+      invariant every track, chunks in layout.tracks {
+        chunks.lengths.total
+          == spliced[track].stored[piece].at + samples_in(extents_for(moves[..done], track))
+      }
+
+      spec layout_before = layout
+      spec spans_before = spans
       layout.place(move.track, move.extent.samples, move.extent.size)
       add_span(edit spans, move.extent)
+      proof move_comes_next(moves, done, spliced[move.track].stored[piece].window)
+      proof move_keeps_it_filled(
+        layout_before, spans_before, layout, spans, source, chosen, spliced, piece, move,
+      )
     }
   }
 
   (layout, spans)
+}
+
+// Whether the spans fill the layout's section, with the right bytes for each of its samples.
+pub spec fn is_filled(
+  layout: Layout,
+  spans: [Span],
+  source: Recording,
+  chosen: [Int],
+  spliced: [Spliced],
+) -> Bool {
+  layout.section_size == section_header_size + origins_of(spans).size
+    and (every span in spans { span.is_inside(source.data_size) })
+    and layout.tracks.size == chosen.size == spliced.size
+    and every track, chunks in layout.tracks {
+      0 <= chosen[track] < source.tracks.size
+        and chunks.steps.size == chunks.lengths.size
+        and are_copies(
+          chunks,
+          spliced[track].samples.sizes,
+          spliced[track].stored,
+          source.tracks[chosen[track]],
+          origins_of(spans),
+        )
+    }
 }
 
 // Returns where one piece's samples are. They keep the source's order, so the tracks stay
@@ -93,7 +192,19 @@ fn moves_of(source: Recording, chosen: [Int], spliced: [Spliced], piece: Int) ->
 
 // Neighboring extents share a span, so that they're read together.
 fn add_span(edit spans: List<Span>, extent: Extent) {
+  proved require every span in spans { span.size > 0 }
+  claim origins_of(spans)
+    == origins_of(old spans) + range_list(extent.offset, extent.offset + extent.size)
+  claim every section_size: Int {
+    if (every span in old spans { span.is_inside(section_size) })
+        and section_header_size <= extent.offset
+        and extent.offset + extent.size <= section_size {
+      every span in spans { span.is_inside(section_size) }
+    }
+  }
+
   if edit spans.last() is some(last) and last.offset + last.size == extent.offset {
+    proof range_list_join(last.offset, extent.offset, extent.offset + extent.size)
     last.size += extent.size
   } else {
     spans.push(Span { offset: extent.offset, size: extent.size })

@@ -8,6 +8,9 @@ import ./samples { Instant, Samples, Window }
 // instant at which the highlight begins to show them.
 pub data Stored { window: Window, at: Total, edit_start: Instant }
 
+// The index in the highlight just past the last of these samples.
+pub spec fn Stored.end(self) -> Int { @at + @window.end - @window.first }
+
 pub data Spliced { samples: Samples, stored: List<Stored> }
 
 pub fn splice(track: Track, pieces: [Piece]) -> Spliced fails TooLarge {
@@ -73,7 +76,7 @@ pub spec fn are_back_to_back(stored: [Stored], count: Int) -> Bool {
 // How many samples there are up to the end of the piece before this one.
 pub spec fn count_before(stored: [Stored], piece: Int) -> Int {
   previous = stored.get(piece - 1) else return 0
-  previous.at + previous.window.end - previous.window.first
+  previous.end()
 }
 
 spec fn is_in_step(highlight: Samples, stored: Stored, source: Track, piece: Piece) -> Bool {

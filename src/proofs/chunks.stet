@@ -29,3 +29,35 @@ proof fn offset_in_chunk(chunks: Chunks, sizes: Runs, chunk: Int, sample: Int) {
     sums_grow(chunks.lengths, earlier + 1, chunk)
   }
 }
+
+// A new chunk holds the next samples back to back, and doesn't move any others.
+pub proof fn offset_after_adding(
+  before: Chunks,
+  after: Chunks,
+  sizes: Runs,
+  samples: Int,
+  offset: Int,
+  sample: Int,
+) {
+  require before.steps.size == before.lengths.size, after.add_one_to(before, samples, offset)
+  require 0 <= sample < after.lengths.total
+  claim after.offset_of(sizes, sample)
+    == if sample < before.lengths.total {
+      before.offset_of(sizes, sample)
+    } else {
+      offset + bytes_between(sizes, before.lengths.total, sample)
+    }
+
+  if sample < before.lengths.total {
+    chunk = before.lengths.index_at(sample)
+    prove after.first_sample(chunk) == before.first_sample(chunk)
+    prove after.first_sample(chunk + 1) == before.first_sample(chunk + 1)
+    prove after.begins(chunk) == before.begins(chunk)
+    offset_in_chunk(before, sizes, chunk, sample)
+    offset_in_chunk(after, sizes, chunk, sample)
+  } else {
+    chunk = before.lengths.size
+    prove after.first_sample(chunk) == before.lengths.total and after.begins(chunk) == offset
+    offset_in_chunk(after, sizes, chunk, sample)
+  }
+}
