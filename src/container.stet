@@ -1,8 +1,10 @@
 // A file's two sections, as FORMAT.md describes them.
 import io
 import ./chunks { section_header_size }
+import ./highlight { Highlight }
 import ./recording { Damage, Recording }
 import ./runs { Total }
+import ./spans { Span, origins_of }
 import ./tables
 
 const magic = "CRICKET1"
@@ -13,29 +15,85 @@ table Kind | tag: Str {
   samples  | "DATA"
 }
 
-pub type TablePlace = front | back
-
-// Passes a whole file to `add`, apart from the samples. `add_samples` has to add those.
-pub fn write<E>(
+// Passes a whole match to `add`, apart from the samples. `add_samples` has to add those.
+pub fn write_match<E>(
   recording: Recording,
-  place: TablePlace,
   add: fn([u8]) fails io.Error,
   add_samples: fn() fails E | io.Error,
 ) fails E | io.Error {
   add(magic)
-  if place is :front { write_tables(recording, add) }
   add(section_header(:samples, recording.data_size))
   add_samples()
-  if place is :back { write_tables(recording, add) }
+  add(table_section(recording))
 }
 
-fn write_tables(recording: Recording, add: fn([u8]) fails io.Error) {
-  bytes = tables.encode(recording)
-  add(section_header(:tables, section_header_size + bytes.size))
+// Passes a whole highlight to `add`. For the claim's sake, it returns all that it has passed.
+pub fn write_highlight(
+  source: Source,
+  planned: Highlight,
+  add: fn([u8]) fails io.Error,
+) -> ProofOnly<List<u8>> fails Damage | io.Error {
+  proved require every span in planned.spans { span.is_inside(source.recording.data_size) }
+  claim never uses files except [files.read, add]
+  claim every contents: List<u8> {
+    if succeeds and io.holds(source.file.name, contents) {
+      result
+        == magic.bytes
+          + table_bytes(planned.recording)
+          + header_bytes(:samples, planned.recording.data_size)
+          + source.bytes_at(origins_of(planned.spans), contents)
+    }
+  }
+
+  var written: ProofOnly<List<u8>> = proof_only([])
+  emit(magic, add, edit written)
+  emit(table_section(planned.recording), add, edit written)
+  emit(section_header(:samples, planned.recording.data_size), add, edit written)
+  spec opening = written
+  for done, span in planned.spans {
+    invariant every contents: List<u8> {
+      if io.holds(source.file.name, contents) {
+        written == opening + source.bytes_at(origins_of(planned.spans[..done]), contents)
+      }
+    }
+
+    prove origins_of(planned.spans[..done + 1])
+      == origins_of(planned.spans[..done]) + range_list(span.offset, span.offset + span.size)
+    source.copy_data(span, add, edit written)
+  }
+
+  written
+}
+
+// A highlight's bytes all have to go through this, since its claim can't see a direct call of
+// `add`.
+fn emit(bytes: [u8], add: fn([u8]) fails io.Error, edit written: ProofOnly<List<u8>>)
+    fails io.Error {
+  claim if succeeds { written == old written + bytes }
+
   add(bytes)
+  written = proof_only(written + bytes)
 }
 
-fn section_header(kind: Kind, size: Int) -> List<u8> { concat([kind.tag, u64(size).be_bytes()]) }
+spec fn table_bytes(recording: Recording) -> [u8] {
+  header_bytes(:tables, section_header_size + tables.encoding(recording).size)
+    + tables.encoding(recording)
+}
+
+fn table_section(recording: Recording) -> List<u8> {
+  claim result == table_bytes(recording)
+
+  bytes = tables.encode(recording)
+  section_header(:tables, section_header_size + bytes.size) + bytes
+}
+
+spec fn header_bytes(kind: Kind, size: Int) -> [u8] { kind.tag.bytes + big_endian_bytes(size, 8) }
+
+fn section_header(kind: Kind, size: Size) -> List<u8> {
+  claim result == header_bytes(kind, size)
+
+  concat([kind.tag, u64(size).be_bytes()])
+}
 
 // An open file whose tables have been read and checked. Its samples are left on the disk.
 pub type Source { file: read io.File, data_start: Int, pub readonly recording: Recording }
@@ -55,11 +113,45 @@ pub fn Source.read(file: io.File) -> Source fails Damage | io.Error {
   Source { file, data_start: samples.start, recording: tables.decode(bytes, samples.size) }
 }
 
+// The bytes at these offsets of the data section, if the file has these contents.
+spec fn Source.bytes_at(self, offsets: [Int], contents: [u8]) -> [u8] {
+  offsets.map(offset => contents.get(@data_start + offset) else 0)
+}
+
 // Passes some bytes of the data section to `add`, a block at a time.
-pub fn Source.copy_data(self, offset: Int, size: Int, add: fn([u8]) fails io.Error)
-    fails Damage | io.Error {
-  for done in 0..size by copy_block_size {
-    add(read_bytes(@file, @data_start + offset + done, min(copy_block_size, size - done)))
+fn Source.copy_data(
+  self,
+  span: Span,
+  add: fn([u8]) fails io.Error,
+  edit written: ProofOnly<List<u8>>,
+) fails Damage | io.Error {
+  proved require span.size >= 0
+  claim never uses files except [files.read, add]
+  claim every contents: List<u8> {
+    if succeeds and io.holds(@file.name, contents) {
+      written == old written + @bytes_at(range_list(span.offset, span.offset + span.size), contents)
+    }
+  }
+
+  end = span.offset + span.size
+  var at = span.offset
+  while at < end {
+    invariant span.offset <= at <= end
+    invariant every contents: List<u8> {
+      if io.holds(@file.name, contents) {
+        written == old written + @bytes_at(range_list(span.offset, at), contents)
+      }
+    }
+
+    size = min(copy_block_size, end - at)
+    block = read_bytes(@file, @data_start + at, size)
+    prove every contents: List<u8> {
+      if io.holds(@file.name, contents) { block == @bytes_at(range_list(at, at + size), contents) }
+    }
+
+    proof range_list_join(span.offset, at, at + size)
+    emit(block, add, edit written)
+    at += size
   }
 }
 

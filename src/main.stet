@@ -19,7 +19,7 @@ fn generate(options: Generate) {
   var rng = random.new(options.seed)
   recording = generator.invent_match(edit rng, options.length.ms, options.languages.codes)
   wickets = generator.invent_wickets(edit rng, options.length.ms)
-  io.save_with(options.out.path(), add => container.write(recording, :back, add, () => {
+  io.save_with(options.out.path(), add => container.write_match(recording, add, () => {
     generator.invent_bytes(edit rng, recording.sample_bytes(), add)
   }))
 
@@ -31,6 +31,20 @@ fn generate(options: Generate) {
 fn cut(path: Path, ranges: [Text], options: Cut) {
   // Nothing is saved over the file that's being cut.
   claim before io.save_with(saved, _, _) { io.is_same_file(path, saved) returned false }
+  claim never uses files except [files.read, io.save_with]
+
+  // What's written is the plan for this source, once.
+  claim container.write_highlight.calls.size <= 1
+  claim before container.write_highlight(source, written, _) {
+    any highlight.plan(from, _, _) returned planned {
+      identical(from, source.recording) and identical(planned, written)
+    }
+  }
+
+  // The plan is for the languages that were asked for, or else for all of them.
+  claim before highlight.plan(from, _, languages) {
+    languages == if options.languages is some(asked) { asked.codes } else { from.languages() }
+  }
 
   out = options.out.path()
   var wanted = ranges.map(range => parse_range(range))
@@ -45,9 +59,7 @@ fn cut(path: Path, ranges: [Text], options: Cut) {
     source = Source.read(file)
     languages = options.languages?.codes else source.recording.languages()
     planned = highlight.plan(source.recording, wanted, languages)
-    container.write(planned.recording, :front, add, () => {
-      for span in planned.spans { source.copy_data(span.offset, span.size, add) }
-    })
+    _ = container.write_highlight(source, planned, add)
   }))
 }
 
