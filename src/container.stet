@@ -37,11 +37,8 @@ pub fn write_highlight(
   claim never uses files except [files.read, add]
   claim every contents: List<u8> {
     if succeeds and io.holds(source.file.name, contents) {
-      result
-        == magic.bytes
-          + table_bytes(planned.recording)
-          + header_bytes(:samples, planned.recording.data_size)
-          + source.bytes_at(origins_of(planned.spans), contents)
+      samples = source.bytes_at(origins_of(planned.spans), contents)
+      result == file_bytes(planned.recording, samples, tables_first: true)
     }
   }
 
@@ -75,6 +72,15 @@ fn emit(bytes: [u8], add: fn([u8]) fails io.Error, edit written: ProofOnly<List<
   written = proof_only(written + bytes)
 }
 
+spec fn file_bytes(recording: Recording, samples: [u8], tables_first: Bool) -> [u8] {
+  data = header_bytes(:samples, recording.data_size) + samples
+  if tables_first {
+    magic.bytes + table_bytes(recording) + data
+  } else {
+    magic.bytes + data + table_bytes(recording)
+  }
+}
+
 spec fn table_bytes(recording: Recording) -> [u8] {
   header_bytes(:tables, section_header_size + tables.encoding(recording).size)
     + tables.encoding(recording)
@@ -98,9 +104,65 @@ fn section_header(kind: Kind, size: Size) -> List<u8> {
 // An open file whose tables have been read and checked. Its samples are left on the disk.
 pub type Source { file: read io.File, data_start: Int, pub readonly recording: Recording }
 
+// Whether the file has these tables, and a data section of their size at `data_start`.
+spec fn is_file_for(contents: [u8], recording: Recording, data_start: Int) -> Bool {
+  tables_size = section_header_size + tables.encoding(recording).size
+  tables_start = if data_start == magic.size {
+    magic.size + recording.data_size
+  } else {
+    magic.size
+  }
+
+  contents.starts_with(magic)
+    and contents.size == magic.size + tables_size + recording.data_size
+    and (data_start == magic.size or data_start == magic.size + tables_size)
+    and has_section(contents, data_start, :samples, recording.data_size)
+    and has_section(contents, tables_start, :tables, tables_size)
+    and contents[tables_start + section_header_size..tables_start + tables_size]
+      == tables.encoding(recording)
+}
+
+spec fn has_section(contents: [u8], start: Int, kind: Kind, size: Int) -> Bool {
+  opaque
+
+  0 <= start
+    and section_header_size <= size <= contents.size - start
+    and contents[start..start + section_header_size] == header_bytes(kind, size)
+}
+
+// What's written is what's read.
+pub proof fn written_file_is_readable(recording: Recording, samples: [u8], tables_first: Bool) {
+  require recording.data_size == section_header_size + samples.size
+
+  spec contents = file_bytes(recording, samples, tables_first)
+  spec data_start = magic.size + if tables_first { table_bytes(recording).size } else { 0 }
+  claim is_file_for(contents, recording, data_start)
+  claim contents[data_start + section_header_size..data_start + recording.data_size] == samples
+}
+
 data Section { kind: Kind, start: Int, size: Total }
 
 pub fn Source.read(file: io.File) -> Source fails Damage | io.Error {
+  claim never uses files except [files.read]
+  claim every contents: List<u8> {
+    if succeeds and io.holds(file.name, contents) {
+      result.file.name == file.name
+        and has_section(contents, result.data_start, :samples, result.recording.data_size)
+    }
+  }
+
+  // A sound file is never refused, and gives the tables and the samples that were written to it.
+  claim every contents: List<u8> {
+    every recording: Recording {
+      every data_start: Int {
+        if io.holds(file.name, contents) and is_file_for(contents, recording, data_start) {
+          fails io.Error
+            or (succeeds and result.recording == recording and result.data_start == data_start)
+        }
+      }
+    }
+  }
+
   if file.read_exact(0, magic.size) != magic.bytes { fail Damage.not_a_recording }
   first = read_section(file, magic.size)
   second = read_section(file, first.start + first.size)
@@ -156,6 +218,24 @@ fn Source.copy_data(
 }
 
 fn read_section(file: io.File, start: Int) -> Section fails Damage | io.Error {
+  claim never uses files except [files.read]
+  claim every contents: List<u8> {
+    if succeeds and io.holds(file.name, contents) {
+      result.start == start and has_section(contents, start, result.kind, result.size)
+    }
+  }
+
+  claim every contents: List<u8> {
+    every kind: Kind {
+      every size: Size {
+        if io.holds(file.name, contents) and has_section(contents, start, kind, size) {
+          fails io.Error
+            or (succeeds and result.kind == kind and result.start == start and result.size == size)
+        }
+      }
+    }
+  }
+
   header = read_bytes(file, start, section_header_size)
   kind = Kind.all.first_where(each => header.starts_with(each.tag)) else fail Damage.bad_sections
   size = Total.of(header.load_be64(4)) else fail Damage.bad_sections

@@ -105,6 +105,22 @@ test "a file whose picture and commentary share bytes is refused" with scenarios
   })
 }
 
+test "damage to any byte but a sample's stops a cut, and the old highlight stays" with scenarios {
+  sound = file_with_commentary_at(16)
+  with_tool(() => {
+    write_file("clip", "old")
+    for at in 0..sound.size {
+      if at is 20..=27 { continue }  // The samples have no checksum.
+      var damaged = copy sound
+      damaged[at] ^= 1
+      write_file("damaged", damaged)
+      result = run_command("cut damaged 0-0.04 -o clip")
+      expect result.exit_code == 1 and result.stderr.starts_with("cutter: can't read the input: ")
+      expect bytes_of("clip") == "old".bytes
+    }
+  })
+}
+
 fn with_match(scene: fn()) {
   with_tool(() => {
     _ = output_of("generate -o match --length 6")

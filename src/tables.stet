@@ -72,6 +72,8 @@ pub fn decode(bytes: [u8], data_size: Total) -> Recording fails Damage {
     }
   }
 
+  claim if succeeds { result.data_size == data_size }
+
   // A wrong checksum is always refused.
   claim if succeeds {
     bytes.size >= checksum_size and bytes.be32(0) == crc.crc32_of(0, bytes[checksum_size..])
