@@ -35,10 +35,20 @@ fn cut(path: Path, ranges: [Text], options: Cut) {
 
   // What's written is the plan for this source, once.
   claim container.write_highlight.calls.size <= 1
+  claim if succeeds { container.write_highlight returned _ }
   claim before container.write_highlight(source, written, _) {
     any highlight.plan(from, _, _) returned planned {
       identical(from, source.recording) and identical(planned, written)
     }
+  }
+
+  // The plan begins with the ranges of the command line, in their order.
+  claim before highlight.plan(_, planned_clips, _) {
+    ranges.size <= planned_clips.size
+      and (options.clips is not none or ranges.size == planned_clips.size)
+      and every i, range in ranges {
+        if Clip.parse(range) returns clip { planned_clips[i] == clip }
+      }
   }
 
   // The plan is for the languages that were asked for, or else for all of them.

@@ -103,6 +103,9 @@ pub fn Recording.length(self) -> Total { @edit_lengths.total }
 pub fn Recording.sample_bytes(self) -> Int { @data_size - section_header_size }
 
 pub fn Recording.languages(self) -> List<Language> {
+  claim result.size == @tracks.size - 1
+  claim every i, language in result { @tracks[1 + i].role == :commentary(language) }
+
   @tracks.filter_map(track => if track.role is :commentary(language) { language } else { none })
 }
 
