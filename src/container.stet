@@ -72,28 +72,12 @@ fn emit(bytes: [u8], add: fn([u8]) fails io.Error, edit written: ProofOnly<List<
   written = proof_only(written + bytes)
 }
 
-spec fn file_bytes(recording: Recording, samples: [u8], tables_first: Bool) -> [u8] {
-  data = header_bytes(:samples, recording.data_size) + samples
-  if tables_first {
-    magic.bytes + table_bytes(recording) + data
-  } else {
-    magic.bytes + data + table_bytes(recording)
-  }
-}
-
-spec fn table_bytes(recording: Recording) -> [u8] {
-  header_bytes(:tables, section_header_size + tables.encoding(recording).size)
-    + tables.encoding(recording)
-}
-
 fn table_section(recording: Recording) -> List<u8> {
   claim result == table_bytes(recording)
 
   bytes = tables.encode(recording)
   section_header(:tables, section_header_size + bytes.size) + bytes
 }
-
-spec fn header_bytes(kind: Kind, size: Int) -> [u8] { kind.tag.bytes + big_endian_bytes(size, 8) }
 
 fn section_header(kind: Kind, size: Size) -> List<u8> {
   claim result == header_bytes(kind, size)
@@ -103,42 +87,6 @@ fn section_header(kind: Kind, size: Size) -> List<u8> {
 
 // An open file whose tables have been read and checked. Its samples are left on the disk.
 pub type Source { file: read io.File, data_start: Int, pub readonly recording: Recording }
-
-// Whether the file has these tables, and a data section of their size at `data_start`.
-spec fn is_file_for(contents: [u8], recording: Recording, data_start: Int) -> Bool {
-  tables_size = section_header_size + tables.encoding(recording).size
-  tables_start = if data_start == magic.size {
-    magic.size + recording.data_size
-  } else {
-    magic.size
-  }
-
-  contents.starts_with(magic)
-    and contents.size == magic.size + tables_size + recording.data_size
-    and (data_start == magic.size or data_start == magic.size + tables_size)
-    and has_section(contents, data_start, :samples, recording.data_size)
-    and has_section(contents, tables_start, :tables, tables_size)
-    and contents[tables_start + section_header_size..tables_start + tables_size]
-      == tables.encoding(recording)
-}
-
-spec fn has_section(contents: [u8], start: Int, kind: Kind, size: Int) -> Bool {
-  opaque
-
-  0 <= start
-    and section_header_size <= size <= contents.size - start
-    and contents[start..start + section_header_size] == header_bytes(kind, size)
-}
-
-// What's written is what's read.
-pub proof fn written_file_is_readable(recording: Recording, samples: [u8], tables_first: Bool) {
-  require recording.data_size == section_header_size + samples.size
-
-  spec contents = file_bytes(recording, samples, tables_first)
-  spec data_start = magic.size + if tables_first { table_bytes(recording).size } else { 0 }
-  claim is_file_for(contents, recording, data_start)
-  claim contents[data_start + section_header_size..data_start + recording.data_size] == samples
-}
 
 data Section { kind: Kind, start: Int, size: Total }
 
@@ -173,11 +121,6 @@ pub fn Source.read(file: io.File) -> Source fails Damage | io.Error {
   (index, samples) = if first.kind is :tables { (first, second) } else { (second, first) }
   bytes = read_bytes(file, index.start + section_header_size, index.size - section_header_size)
   Source { file, data_start: samples.start, recording: tables.decode(bytes, samples.size) }
-}
-
-// The bytes at these offsets of the data section, if the file has these contents.
-spec fn Source.bytes_at(self, offsets: [Int], contents: [u8]) -> [u8] {
-  offsets.map(offset => contents.get(@data_start + offset) else 0)
 }
 
 // Passes some bytes of the data section to `add`, a block at a time.
@@ -246,4 +189,63 @@ fn read_section(file: io.File, start: Int) -> Section fails Damage | io.Error {
 
 fn read_bytes(file: io.File, at: Int, size: Int) -> List<u8> fails Damage | io.Error {
   file.read_exact(at, size) else fail Damage.cut_short
+}
+
+// ## What a file's bytes are, for the claims
+
+spec fn file_bytes(recording: Recording, samples: [u8], tables_first: Bool) -> [u8] {
+  data = header_bytes(:samples, recording.data_size) + samples
+  if tables_first {
+    magic.bytes + table_bytes(recording) + data
+  } else {
+    magic.bytes + data + table_bytes(recording)
+  }
+}
+
+spec fn table_bytes(recording: Recording) -> [u8] {
+  header_bytes(:tables, section_header_size + tables.encoding(recording).size)
+    + tables.encoding(recording)
+}
+
+spec fn header_bytes(kind: Kind, size: Int) -> [u8] { kind.tag.bytes + big_endian_bytes(size, 8) }
+
+// The bytes at these offsets of the data section, if the file has these contents.
+spec fn Source.bytes_at(self, offsets: [Int], contents: [u8]) -> [u8] {
+  offsets.map(offset => contents.get(@data_start + offset) else 0)
+}
+
+// Whether the file has these tables, and a data section of their size at `data_start`.
+spec fn is_file_for(contents: [u8], recording: Recording, data_start: Int) -> Bool {
+  tables_size = section_header_size + tables.encoding(recording).size
+  tables_start = if data_start == magic.size {
+    magic.size + recording.data_size
+  } else {
+    magic.size
+  }
+
+  contents.starts_with(magic)
+    and contents.size == magic.size + tables_size + recording.data_size
+    and (data_start == magic.size or data_start == magic.size + tables_size)
+    and has_section(contents, data_start, :samples, recording.data_size)
+    and has_section(contents, tables_start, :tables, tables_size)
+    and contents[tables_start + section_header_size..tables_start + tables_size]
+      == tables.encoding(recording)
+}
+
+spec fn has_section(contents: [u8], start: Int, kind: Kind, size: Int) -> Bool {
+  opaque
+
+  0 <= start
+    and section_header_size <= size <= contents.size - start
+    and contents[start..start + section_header_size] == header_bytes(kind, size)
+}
+
+// What's written is what's read.
+pub proof fn written_file_is_readable(recording: Recording, samples: [u8], tables_first: Bool) {
+  require recording.data_size == section_header_size + samples.size
+
+  spec contents = file_bytes(recording, samples, tables_first)
+  spec data_start = magic.size + if tables_first { table_bytes(recording).size } else { 0 }
+  claim is_file_for(contents, recording, data_start)
+  claim contents[data_start + section_header_size..data_start + recording.data_size] == samples
 }

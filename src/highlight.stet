@@ -10,9 +10,8 @@ import ./splice { Spliced, Stored, is_splice, splice }
 pub data Highlight {
   recording: Recording,
   spans: List<Span>,
-  pieces: ProofOnly<List<Piece>>,  // For each edit, what it shows of the source.
-  // For each track and each edit, the samples that it stores.
-  stored: ProofOnly<List<List<Stored>>>,
+  pieces: ProofOnly<List<Piece>>,         // For each edit, what it shows of the source.
+  stored: ProofOnly<List<List<Stored>>>,  // For each track and edit, the samples that it stores.
 }
 
 pub type Refusal =

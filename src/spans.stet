@@ -17,65 +17,7 @@ pub data Span { offset: Int, size: Int }
 // Some of the source's samples, which become a chunk of this track of the highlight.
 data Move { track: Int, extent: Extent }
 
-// Whether each track of the highlight has been spliced from the source's track that was chosen.
-pub spec fn are_spliced(
-  source: Recording,
-  chosen: [Int],
-  spliced: [Spliced],
-  pieces: [Piece],
-) -> Bool {
-  chosen.size == spliced.size and every track, index in chosen {
-    0 <= index < source.tracks.size
-      and is_splice(spliced[track].samples, spliced[track].stored, source.tracks[index], pieces)
-  }
-}
-
-// For each byte that the spans copy, its offset in the source's data section.
-pub spec fn origins_of(spans: [Span]) -> [Int] {
-  opaque
-
-  spans.flat_map(span => range_list(span.offset, span.offset + span.size))
-}
-
-pub spec fn Span.is_inside(self, section_size: Int) -> Bool {
-  section_header_size <= @offset and 0 < @size and @offset + @size <= section_size
-}
-
-// Whether one of a highlight's samples, where its chunks say it is, gets the bytes of one of the
-// source's samples, from where the source's chunks say that is.
-pub spec fn is_copy(
-  chunks: Chunks,
-  sizes: Runs,
-  sample: Int,
-  original: Track,
-  from: Int,
-  origins: [Int],
-) -> Bool {
-  at = chunks.offset_of(sizes, sample) - section_header_size
-  origin = original.chunks.offset_of(original.samples.sizes, from)
-  size = bytes_between(sizes, sample, sample + 1)
-  0 <= at
-    and at + size <= origins.size
-    and every byte in 0..size { origins[at + byte] == origin + byte }
-}
-
-// Whether that holds for every stored sample that the chunks have.
-pub spec fn are_copies(
-  chunks: Chunks,
-  sizes: Runs,
-  stored: [Stored],
-  original: Track,
-  origins: [Int],
-) -> Bool {
-  opaque
-
-  every each in stored {
-    every sample in each.at..min(each.end(), chunks.lengths.total) {
-      is_copy(chunks, sizes, sample, original, each.window.first + sample - each.at, origins)
-    }
-  }
-}
-
+// Each piece's samples come after those of the piece before, with no unused bytes.
 pub fn lay_out(
   source: Recording,
   chosen: [Int],
@@ -118,30 +60,6 @@ pub fn lay_out(
   }
 
   (layout, spans)
-}
-
-// Whether the spans fill the layout's section, with the right bytes for each of its samples.
-pub spec fn is_filled(
-  layout: Layout,
-  spans: [Span],
-  source: Recording,
-  chosen: [Int],
-  spliced: [Spliced],
-) -> Bool {
-  layout.section_size == section_header_size + origins_of(spans).size
-    and (every span in spans { span.is_inside(source.data_size) })
-    and layout.tracks.size == chosen.size == spliced.size
-    and every track, chunks in layout.tracks {
-      0 <= chosen[track] < source.tracks.size
-        and chunks.steps.size == chunks.lengths.size
-        and are_copies(
-          chunks,
-          spliced[track].samples.sizes,
-          spliced[track].stored,
-          source.tracks[chosen[track]],
-          origins_of(spans),
-        )
-    }
 }
 
 // Returns where one piece's samples are. They keep the source's order, so the tracks stay
@@ -209,4 +127,89 @@ fn add_span(edit spans: List<Span>, extent: Extent) {
   } else {
     spans.push(Span { offset: extent.offset, size: extent.size })
   }
+}
+
+// ## What it means for the bytes to be copied, for the claims
+
+// Whether each track of the highlight has been spliced from the source's track that was chosen.
+pub spec fn are_spliced(
+  source: Recording,
+  chosen: [Int],
+  spliced: [Spliced],
+  pieces: [Piece],
+) -> Bool {
+  chosen.size == spliced.size and every track, index in chosen {
+    0 <= index < source.tracks.size
+      and is_splice(spliced[track].samples, spliced[track].stored, source.tracks[index], pieces)
+  }
+}
+
+// For each byte that the spans copy, its offset in the source's data section.
+pub spec fn origins_of(spans: [Span]) -> [Int] {
+  opaque
+
+  spans.flat_map(span => range_list(span.offset, span.offset + span.size))
+}
+
+pub spec fn Span.is_inside(self, section_size: Int) -> Bool {
+  section_header_size <= @offset and 0 < @size and @offset + @size <= section_size
+}
+
+// Whether one of a highlight's samples, where its chunks say it is, gets the bytes of one of the
+// source's samples, from where the source's chunks say that is.
+pub spec fn is_copy(
+  chunks: Chunks,
+  sizes: Runs,
+  sample: Int,
+  original: Track,
+  from: Int,
+  origins: [Int],
+) -> Bool {
+  at = chunks.offset_of(sizes, sample) - section_header_size
+  origin = original.chunks.offset_of(original.samples.sizes, from)
+  size = bytes_between(sizes, sample, sample + 1)
+  0 <= at
+    and at + size <= origins.size
+    and every byte in 0..size { origins[at + byte] == origin + byte }
+}
+
+// Whether that holds for every stored sample that the chunks have.
+pub spec fn are_copies(
+  chunks: Chunks,
+  sizes: Runs,
+  stored: [Stored],
+  original: Track,
+  origins: [Int],
+) -> Bool {
+  opaque
+
+  every each in stored {
+    every sample in each.at..min(each.end(), chunks.lengths.total) {
+      is_copy(chunks, sizes, sample, original, each.window.first + sample - each.at, origins)
+    }
+  }
+}
+
+// Whether the spans fill the layout's section, with the right bytes for each of its samples.
+pub spec fn is_filled(
+  layout: Layout,
+  spans: [Span],
+  source: Recording,
+  chosen: [Int],
+  spliced: [Spliced],
+) -> Bool {
+  layout.section_size == section_header_size + origins_of(spans).size
+    and (every span in spans { span.is_inside(source.data_size) })
+    and layout.tracks.size == chosen.size == spliced.size
+    and every track, chunks in layout.tracks {
+      0 <= chosen[track] < source.tracks.size
+        and chunks.steps.size == chunks.lengths.size
+        and are_copies(
+          chunks,
+          spliced[track].samples.sizes,
+          spliced[track].stored,
+          source.tracks[chosen[track]],
+          origins_of(spans),
+        )
+    }
 }
