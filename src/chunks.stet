@@ -120,33 +120,19 @@ pub fn Chunks.locate(self, sizes: Runs, window: Window) -> List<Extent> {
 
   first_chunk = @lengths.index_at(window.first)
   end_chunk = @lengths.index_at(window.end - 1) + 1
-  prove first_chunk < end_chunk by {
-    if end_chunk <= first_chunk { sums_grow(@lengths, end_chunk, first_chunk) }
-  }
+  prove first_chunk < end_chunk
 
   var extents = List<Extent>()
   for chunk in first_chunk..end_chunk {
     invariant window.first + samples_in(extents)
       == @first_sample(chunk).clamp(window.first, window.end)
-    invariant every k, extent in extents {
-      extent.first == window.first + samples_in(extents[..k])
-        and extent.first + extent.samples <= window.end
-    }
 
-    invariant every k in 1..extents.size { extents[k - 1].offset < extents[k].offset }
     invariant if extents.last() is some(last) {
       chunk > 0 and last.offset < @ends(sizes, chunk - 1)
     }
 
-    invariant every section_size: Total {
-      if @are_inside(sizes, section_size) {
-        every extent in extents { @have(sizes, extent, section_size) }
-      }
-    }
-
     proof sums_grow(@lengths, first_chunk + 1, chunk + 1)
     proof sums_grow(@lengths, chunk, end_chunk - 1)
-    proof no_chunk_is_empty(self, sizes, chunk)
     first = max(@lengths.start(chunk), window.first)
     end = min(@lengths.start(chunk + 1), window.end)
     extents.push(@extent(sizes, chunk, first, end))
@@ -165,7 +151,6 @@ fn Chunks.extent(self, sizes: Runs, chunk: Int, first: Int, end: Int) -> Extent 
   }
 
   proof no_chunk_is_empty(self, sizes, chunk)
-  proof sums_grow(sizes, @first_sample(chunk), first)
   proof sums_grow(sizes, end, @first_sample(chunk + 1))
   prove every sample in first..end {
     @offset_of(sizes, sample) == @begins(chunk) + bytes_between(sizes, @first_sample(chunk), sample)

@@ -142,6 +142,8 @@ fn Source.copy_data(
   var at = span.offset
   while at < end {
     invariant span.offset <= at <= end
+
+    // The blocks so far are just the span's bytes up to `at`.
     invariant every contents: List<u8> {
       if io.holds(@file.name, contents) {
         written == old written + @bytes_at(range_list(span.offset, at), contents)
@@ -150,11 +152,6 @@ fn Source.copy_data(
 
     size = min(copy_block_size, end - at)
     block = read_bytes(@file, @data_start + at, size)
-    prove every contents: List<u8> {
-      if io.holds(@file.name, contents) { block == @bytes_at(range_list(at, at + size), contents) }
-    }
-
-    proof range_list_join(span.offset, at, at + size)
     emit(block, add, edit written)
     at += size
   }

@@ -61,6 +61,8 @@ pub fn chunks_are_apart(tracks: [Track]) -> Bool {
           == if done[t] < tracks[t].chunks.lengths.size { 1 } else { 0 }
     }
 
+    // This is why true is the right answer at the end, and the next is why false is right before
+    // it.
     invariant are_apart_so_far(tracks, done, free_from)
     invariant if no_chunks_overlap(tracks) {
       every each in upcoming.items() { free_from <= each.start }

@@ -35,14 +35,10 @@ pub fn split_all(clips: [Clip], edit_lengths: Runs) -> List<Piece> {
   claim result.sum(piece => piece.length) == clips.sum(clip => clip.end - clip.start)
 
   var pieces = List<Piece>()
-  for done, clip in clips {
-    invariant play_all(pieces, clips[..done], edit_lengths)
-    invariant pieces.sum(piece => piece.length) == clips[..done].sum(each => each.end - each.start)
-
+  for clip in clips {
     spec before = pieces
     pieces += split(clip, edit_lengths)
     prove pieces[..before.size] == before and play_just(pieces[before.size..], clip, edit_lengths)
-    prove clips[..done + 1][..done] == clips[..done]
   }
 
   pieces

@@ -173,7 +173,6 @@ pub proof fn chunks_are_sound(recording: Recording, index: Int) {
   prove every chunk in 1..chunks.lengths.size {
     chunks.ends(sizes, chunk - 1) <= chunks.begins(chunk)
   } by {
-    later_chunks_begin_later(chunks, chunk - 1, chunk)
     begins_after(recording.tracks, index, chunk - 1, index, chunk)
   }
 }

@@ -161,8 +161,6 @@ pub proof fn sums_grow(table: Runs, earlier: Int, later: Int) {
   require 0 <= earlier <= later <= table.size
   claim table.sum_before(earlier) + (later - earlier) <= table.sum_before(later)
   claim table.sum_before(0) == 0 and table.sum_before(table.size) == table.total
-
-  later_items_start_later(table, earlier, later)
 }
 
 // If one table has the first runs of another, the next run goes on from where it ends.
@@ -176,7 +174,6 @@ pub proof fn next_run_follows(head: Runs, whole: Runs) {
 
   runs_decide_items(head, whole)
   sum_into_run(next, whole.items, next.first + next.count)
-  later_items_start_later(whole, next.first + next.count, whole.size)
 }
 
 pub proof fn runs_decide_items(head: Runs, whole: Runs) {
@@ -195,11 +192,4 @@ pub proof fn only_one_start_in_item(table: Runs, index: Int, position: Int) {
   require 0 <= index < table.size
   require table.items[..index].sum() <= position < table.items[..index + 1].sum()
   claim table.has_start_at(position) == (position == table.items[..index].sum())
-
-  prove every other in 0..table.size {
-    if table.items[..other].sum() == position { other == index }
-  } by {
-    if other < index { later_items_start_later(table, other, index) }
-    if other > index { later_items_start_later(table, index + 1, other) }
-  }
 }

@@ -159,16 +159,15 @@ fn extend_groups(edit groups: Runs, source: Runs, window: Window) fails TooLarge
     same_groups_begin_alike(groups, 0, old groups, 0, (old groups).size - 1, sample)
   }
 
+  // The new groups begin where the old ones end, and all but the last are the source's.
+  spec added = (old groups).size
+  prove groups.items[..added].sum() == old groups.total
+  prove groups.size == added + last - first + 1
+    and groups.items[..groups.size].sum() == groups.total
+  prove groups.items[added..added + last - first] == source.items[first..last]
   prove every sample in old groups.total..groups.total {
     groups.has_start_at(sample) == source.has_start_at(window.first + sample - old groups.total)
   } by {
-    same_groups_begin_alike(
-      groups,
-      (old groups).size,
-      source,
-      first,
-      last - first,
-      sample - old groups.total,
-    )
+    same_groups_begin_alike(groups, added, source, first, last - first, sample - old groups.total)
   }
 }

@@ -89,7 +89,6 @@ fn moves_of(source: Recording, chosen: [Int], spliced: [Spliced], piece: Int) ->
     extents = original.chunks.locate(original.samples.sizes, spliced[track].stored[piece].window)
     spec before = moves
     for extent in extents { moves.push(Move { track, extent }) }
-    prove moves == before + extents.map(extent => Move { track, extent })
     prove every done in 0..=track {
       extents_for(moves, done) == if done == track { extents } else { extents_for(before, done) }
     } by {
@@ -122,7 +121,6 @@ fn add_span(edit spans: List<Span>, extent: Extent) {
   }
 
   if edit spans.last() is some(last) and last.offset + last.size == extent.offset {
-    proof range_list_join(last.offset, extent.offset, extent.offset + extent.size)
     last.size += extent.size
   } else {
     spans.push(Span { offset: extent.offset, size: extent.size })

@@ -25,11 +25,7 @@ fn put_tracks(edit out: List<u8>, tracks: [Track]) {
   claim out == old out + tracks_bytes(tracks)
 
   put_number(edit out, tracks.size)
-  for done, track in tracks {
-    invariant out == old out + leb128.encoding(tracks.size) + tracks[..done].flat_map(track_bytes)
-
-    put_track(edit out, track)
-  }
+  for track in tracks { put_track(edit out, track) }
 }
 
 fn put_track(edit out: List<u8>, track: Track) {

@@ -5,18 +5,11 @@ pub proof fn no_chunk_is_empty(chunks: Chunks, sizes: Runs, chunk: Int) {
   require chunks.hold(sizes), 0 <= chunk < chunks.lengths.size
   claim 0 <= chunks.first_sample(chunk) < chunks.first_sample(chunk + 1) <= sizes.size
   claim 0 < chunks.begins(chunk) < chunks.ends(sizes, chunk)
-
-  sums_grow(chunks.steps, 0, chunk + 1)
-  sums_grow(chunks.lengths, 0, chunk)
-  sums_grow(chunks.lengths, chunk + 1, chunks.lengths.size)
-  sums_grow(sizes, chunks.first_sample(chunk), chunks.first_sample(chunk + 1))
 }
 
 pub proof fn later_chunks_begin_later(chunks: Chunks, earlier: Int, later: Int) {
   require 0 <= earlier <= later < chunks.steps.size
   claim chunks.begins(earlier) + (later - earlier) <= chunks.begins(later)
-
-  sums_grow(chunks.steps, earlier + 1, later + 1)
 }
 
 proof fn offset_in_chunk(chunks: Chunks, sizes: Runs, chunk: Int, sample: Int) {
@@ -25,9 +18,7 @@ proof fn offset_in_chunk(chunks: Chunks, sizes: Runs, chunk: Int, sample: Int) {
   claim chunks.offset_of(sizes, sample)
     == chunks.begins(chunk) + bytes_between(sizes, chunks.first_sample(chunk), sample)
 
-  prove every earlier in 0..chunk { chunks.first_sample(earlier + 1) <= sample } by {
-    sums_grow(chunks.lengths, earlier + 1, chunk)
-  }
+  prove every earlier in 0..chunk { chunks.first_sample(earlier + 1) <= sample }
 }
 
 // A new chunk holds the next samples back to back, and doesn't move any others.
@@ -51,7 +42,6 @@ pub proof fn offset_after_adding(
   if sample < before.lengths.total {
     chunk = before.lengths.index_at(sample)
     prove after.first_sample(chunk) == before.first_sample(chunk)
-    prove after.first_sample(chunk + 1) == before.first_sample(chunk + 1)
     prove after.begins(chunk) == before.begins(chunk)
     offset_in_chunk(before, sizes, chunk, sample)
     offset_in_chunk(after, sizes, chunk, sample)

@@ -20,6 +20,6 @@ proof fn same_groups_begin_alike(one: Runs, i: Int, other: Runs, j: Int, count: 
     same_groups_begin_alike(one, i + 1, other, j + 1, count - 1, skip - one.items[i])
   } else {
     only_one_start_in_item(one, i, here)
-    only_one_start_in_item(other, j, there)
+    only_one_start_in_item(other, j, there)  // So in both, only a skip of 0 begins a group.
   }
 }

@@ -111,7 +111,6 @@ proof fn same_sizes_have_same_bytes(one: Runs, i: Int, other: Runs, j: Int, coun
 
   if part > 0 {
     same_sizes_have_same_bytes(one, i, other, j, count, part - 1)
-    prove one.items[i + part - 1] == other.items[j + part - 1]
   }
 }
 
@@ -130,9 +129,7 @@ proof fn move_comes_next(moves: [Move], done: Int, window: Window) {
 
   earlier = extents_for(moves[..done], move.track)
   all = extents_for(moves, move.track)
-  prove moves == moves[..done] + [move] + moves[done + 1..]
   prove all == earlier + [move.extent] + extents_for(moves[done + 1..], move.track)
-  prove all[..earlier.size] == earlier and all[earlier.size] == move.extent
 }
 
 proof fn move_keeps_it_filled(
