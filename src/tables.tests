@@ -28,6 +28,12 @@ test "the format, worked by hand" {
   expect encode(recording) == with_checksum(by_hand)
 }
 
+test "a run that's split in two, or a padded number, is read as the same tables" {
+  split: List<u8> = [2, 1, 1, 2, 1]  // The durations, as one sample and then two.
+  tables = each(concat([by_hand[..6], split, by_hand[9..]]), concat([by_hand[..23], [128, 0]]))
+  expect encode(decode(with_checksum(tables), 29)) == with_checksum(by_hand)
+}
+
 test "commentary survives a round trip" {
   bytes = encode(two_track_recording())
   decoded = decode(bytes, 102)
