@@ -229,6 +229,18 @@ test "a list of ranges is checked, and never overwritten" with scenarios {
   })
 }
 
+test "an option that's given twice is refused, so that neither value is lost" with scenarios {
+  twice =
+    each("--clips day_one --clips day_two", "1-2 --languages en --languages hi", "1-2 --out other")
+
+  with_match(() => {
+    write_file("day_one", "1-2\n")
+    write_file("day_two", "3-5\n")
+    expect run_command("cut match {twice} -o clip").exit_code == 2
+    expect read_file_bytes("clip") is none and read_file_bytes("other") is none
+  })
+}
+
 test "info ends quietly when its reader goes away" with scenarios {
   with_match(() => {
     process = scenarios.start_command("info match")
