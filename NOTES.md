@@ -29,6 +29,7 @@
 - Commentary is stored from its own last keyframe, which in a generated match is any sample.
 - Bytes of the match that belong to no sample are allowed, and are never copied to a highlight.
 - A highlight's languages come in the order that they're asked for. Naming one twice is refused.
+- An option that's given twice is refused.
 - `--out` replaces a file that's there, unless it's the match or the `--clips` file.
 - A match and `--out` have to be files, and not pipes.
 - A generated match has ten wickets, one in each tenth. A wicket's range runs from 12 s before it to

@@ -112,7 +112,7 @@ fn report(exit_code: u8, message: Str) -> u8 {
 }
 
 fn main() -> u8 {
-  command = cli.read<Command>("cutter") catch e { return cli.report(e) }
+  command = cli.read<Command>("cutter", reject_repeats: true) catch e { return cli.report(e) }
   run(command) catch e {
     return match e {
       BadRequest(request) => report(2, request.message)
