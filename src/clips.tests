@@ -32,3 +32,8 @@ test "a list may have comments, blank lines and Windows line ends" {
     == [Clip { start: 5000, end: 6000 }, Clip { start: 1000, end: 2000 }]
   expect parse_list("1-2\n\n3") fails BadLine { number: 3, mistake: :not_a_range }
 }
+
+test "a comment ends at a line end that's just a carriage return" {
+  expect parse_list("1-2  # bowled\r5-6  # caught\r")
+    == [Clip { start: 1000, end: 2000 }, Clip { start: 5000, end: 6000 }]
+}
