@@ -37,3 +37,31 @@ test "a comment ends at a line end that's just a carriage return" {
   expect parse_list("1-2  # bowled\r5-6  # caught\r")
     == [Clip { start: 1000, end: 2000 }, Clip { start: 5000, end: 6000 }]
 }
+
+// Everything that Unicode says must end a line, so an editor may show a new line after it.
+table LineEnd         | text: Str {
+  unix                | "\n"
+  windows             | "\r\n"
+  mac                 | "\r"
+  vertical_tab        | "\u{b}"
+  form_feed           | "\u{c}"
+  next_line           | "\u{85}"
+  line_separator      | "\u{2028}"
+  paragraph_separator | "\u{2029}"
+}
+
+table Comment  | text: Str {
+  absent       | ""
+  bare         | "#"
+  words        | "  # विकेट 2… bowled"
+  like_a_range | "# was 7-8 # or 9-10"
+}
+
+data Line { clip: Clip?, comment: Comment, end: LineEnd }
+
+test "a list gives the range on each of its lines, however they end" (lines: List<Line>) {
+  text =
+    lines.map(line => "{line.clip?.text() else " "}{line.comment.text}{line.end.text}").join("")
+  expect parse_list(text) == lines.filter_map(line => line.clip)
+  expect parse_list(text + "3") fails BadLine { number: lines.size + 1, mistake: :not_a_range }
+}
