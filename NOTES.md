@@ -24,6 +24,7 @@
 - A range includes its start and leaves out its end, and can't be empty. A cut needs at least one.
 - Ranges may overlap or repeat. Each is stored in full, and none are merged or sorted.
 - Ranges on the command line come before those from `--clips`.
+- A line of `--clips` may end in LF, CR LF, CR or any of Unicode's other line ends.
 - A highlight's times are those that a viewer sees, so cutting it again never shows a lead-in. A range
   that crosses a join becomes an edit for each side, and each is stored from its own keyframe.
 - Commentary is stored from its own last keyframe, which in a generated match is any sample.

@@ -24,13 +24,23 @@ pub data BadLine { number: Int, mistake: Mistake }
 // Reads a range from each line. A # begins a comment, and blank lines are skipped.
 pub fn parse_list(text: Str) -> List<Clip> fails BadLine {
   var clips = List<Clip>()
-  for index, line in text.trim_prefix("\u{feff}").lines() {
+  for index, line in with_plain_line_ends(text).lines() {
     (range, _) = line.cut('#')
     if range.is_blank() { continue }
     clips.push(Clip.parse(range) catch mistake { fail BadLine { number: index + 1, mistake } })
   }
 
   clips
+}
+
+// A comment would run on past any line end that `lines` doesn't know, and hide the ranges after it.
+fn with_plain_line_ends(text: Str) -> Text {
+  var plain = text.replace("\r\n", "\n")
+  for end in ["\r", "\u{b}", "\u{c}", "\u{85}", "\u{2028}", "\u{2029}"] {
+    plain = plain.replace(end, "\n")
+  }
+
+  plain
 }
 
 pub Clip is Shown {
