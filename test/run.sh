@@ -33,6 +33,10 @@ ln -s match.crk link.crk
 expect_exit 2 "$PROGRAM" cut match.crk 1-2 -o link.crk
 expect_text err "the file that's being cut"
 
+echo 1-2 > list.txt
+expect_exit 2 "$PROGRAM" cut match.crk --clips - -o list.txt < list.txt
+expect_text err '--out is the --clips file'
+
 expect_exit 1 "$PROGRAM" generate -o missing/match.crk
 expect_text err 'no such file or folder'
 
