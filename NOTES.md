@@ -31,7 +31,8 @@
 - Bytes of the match that belong to no sample are allowed, and are never copied to a highlight.
 - A highlight's languages come in the order that they're asked for. Naming one twice is refused.
 - An option that's given twice is refused.
-- `--out` replaces a file that's there, unless it's the match or the `--clips` file.
+- `--out` replaces a file that's there, unless it's the match or the `--clips` file. That includes
+  `--clips - < FILE`, unless another program has already read part of that input.
 - A match and `--out` have to be files, and not pipes.
 - A generated match has ten wickets, one in each tenth. A wicket's range runs from 12 s before it to
   8 s after, or as much of that as the match has. The same options give the same file.

@@ -79,13 +79,16 @@ fn parse_range(text: Str) -> Clip fails BadRequest {
   }
 }
 
-// Reads standard input if there's no path.
+// Reads standard input if there's no path. After `< file`, that's a file which `out` might name.
 fn read_ranges(path: Path?, out: Path) -> List<Clip> {
-  if path is some(list) and io.is_same_file(list, out) {
+  redirected = if path is none { io.open_stdin() } else { none }
+  stat = if path is some(list) { io.stat(list) } else { redirected?.stat() }
+  if stat is some(input) and io.stat(out) is some(output) and input.is_same_file(output) {
     fail BadRequest { message: "--out is the --clips file" }
   }
 
-  text = io.reader_or_stdin(path).read_all().utf8_lossy()
+  reader = if redirected is some(file) { file.reader() } else { io.reader_or_stdin(path) }
+  text = reader.read_all().utf8_lossy()
   clips.parse_list(text) catch line {
     fail BadRequest {
       message: "line {line.number} of --clips isn't a range: {line.mistake.message}",
