@@ -40,5 +40,12 @@ expect_text err '--out is the --clips file'
 expect_exit 1 "$PROGRAM" generate -o missing/match.crk
 expect_text err 'no such file or folder'
 
+if [ -e /dev/full ]; then
+  for command in 'generate -o other.crk' 'info match.crk'; do
+    expect_exit 1 sh -c "\"\$PROGRAM\" $command > /dev/full"
+    expect_text err 'the disk is full'
+  done
+fi
+
 expect_exit 0 "$PROGRAM" --help
 expect_text out usage
