@@ -23,9 +23,11 @@ fn generate(options: Generate) {
     generator.invent_bytes(edit rng, recording.sample_bytes(), add)
   }))
 
-  for index, wicket in wickets {
-    Console.print("{wicket.clip}  # wicket {index + 1}, {wicket.dismissal}")
-  }
+  io.with_stdout(
+    add => for index, wicket in wickets {
+      add("{wicket.clip}  # wicket {index + 1}, {wicket.dismissal}\n")
+    }
+  )
 }
 
 fn cut(path: Path, ranges: [Text], options: Cut) {
