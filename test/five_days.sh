@@ -20,3 +20,17 @@ seq 0 5 99995 | sed 's/.*/&.017-&.350/' | "$PROGRAM" cut match.crk --clips - -o 
 grep -qx 'plays for 1:51:00.000' info.txt
 
 "$PROGRAM" cut match.crk 0-30:00:00 -o /dev/null
+
+# A cut that's stopped as it copies takes away what it has written, and doesn't finish first.
+mkdir stopped
+"$PROGRAM" cut match.crk 0-30:00:00 0-30:00:00 -o stopped/twice.crk &
+cutting=$!
+until [ -n "$(find stopped -type f -size +0)" ]; do
+  kill -0 "$cutting"
+  sleep 0.01
+done
+kill -TERM "$cutting"
+code=0
+wait "$cutting" || code=$?
+left=$(ls -A stopped)
+[ "$code" = 143 ] && [ -z "$left" ] || { echo "exit code $code, and it left '$left'"; exit 1; }
