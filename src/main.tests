@@ -1,8 +1,10 @@
 // These tests run the real main on a simulated machine.
 import crc
 import sim
+import unix
 import server/scenarios {
-  CommandResult, check_all_or_nothing, check_concurrent, read_file_bytes, run_command, write_file,
+  CommandResult, check_all_or_nothing, check_concurrent, main_host, read_file_bytes, run_command,
+  write_file,
 }
 import ./fixtures
 import ./player
@@ -157,6 +159,40 @@ test "a refused cut leaves the match and the old highlight alone" with scenarios
 
 test "whatever fails, a highlight is written whole or not at all" with scenarios {
   with_match(() => check_all_or_nothing("cut match 1-1.1 -o clip"))
+}
+
+fn all_files() -> Map<Text, List<u8>> { main_host().edit_disk(disk => disk.files) }
+
+test "a command that's told to stop leaves the files as they were, or finished" with scenarios {
+  command = each("cut match 1-1.1 -o clip", "generate -o clip --length 1")
+  signal: unix.SignalKind = each(:int, :term, :hup)
+  with_match(() => {
+    _ = output_of(command)
+    finished = all_files()
+    for operation in 1..=50 {
+      write_file("clip", "old")
+      before = all_files()
+      process = scenarios.start_command(command)
+      (exit_code, signaled) = sim.pause_at_file_operation(
+        operation,
+        1m,
+        () => process.wait_for_exit(1m),
+        _ => process.signal(signal),
+      )
+
+      after = all_files()
+      expect after.keys().sorted() == ["clip", "match"]
+      if signaled is none {
+        expect exit_code == 0 and after == finished and operation > 1
+        return
+      }
+
+      expect exit_code == 128 + signal.number
+      expect after == before or after == finished
+    }
+
+    panic("the command has more file operations than were tried")
+  })
 }
 
 test "a cut beside another command acts as if one ran after the other" with scenarios {
