@@ -33,6 +33,9 @@
 - An option that's given twice is refused.
 - `--out` replaces a file that's there, unless it's the match or the `--clips` file. That includes
   `--clips - < FILE`, unless another program has already read part of that input.
+- Ctrl-C, SIGTERM or SIGHUP stops a command and removes its unfinished file. That waits until the
+  tables are worked out, for at most 5 s. After that, a second Ctrl-C, `kill -9` or a power cut, a
+  hidden `.NAME.….saving~` may stay beside `--out`, until the next save under that name.
 - A match and `--out` have to be files, and not pipes.
 - A generated match has ten wickets, one in each tenth. A wicket's range runs from 12 s before it to
   8 s after, or as much of that as the match has. The same options give the same file.

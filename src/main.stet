@@ -2,7 +2,9 @@
 import cli
 import io
 import random
+import sockets
 import system
+import tasks
 import ./clips { Clip }
 import ./container { Source }
 import ./generator
@@ -19,7 +21,7 @@ fn generate(options: Generate) {
   var rng = random.new(options.seed)
   recording = generator.invent_match(edit rng, options.length.ms, options.languages.codes)
   wickets = generator.invent_wickets(edit rng, options.length.ms)
-  io.save_with(options.out.path(), add => container.write_match(recording, add, () => {
+  save(options.out.path(), add => container.write_match(recording, add, () => {
     generator.invent_bytes(edit rng, recording.sample_bytes(), add)
   }))
 
@@ -67,12 +69,24 @@ fn cut(path: Path, ranges: [Text], options: Cut) {
 
   // If the source changes meanwhile, its tables may not match its bytes, so nothing is saved.
   file = io.open(path)
-  io.save_with(out, add => file.fail_if_changed(() => {
+  save(out, add => file.fail_if_changed(() => {
     source = Source.read(file)
     languages = options.languages?.codes else source.recording.languages()
     planned = highlight.plan(source.recording, wanted, languages)
     _ = container.write_highlight(source, planned, add)
   }))
+}
+
+// Like `io.save_with`, but a signal to stop removes the unfinished file before it ends the program.
+fn save<E>(out: Path, fill: fn(fn([u8]) fails io.Error) fails E | io.Error) fails E | io.Error {
+  (_, received) = sockets.until_signal([:int, :term, :hup], 5s, () => {
+    io.save_with(out, add => fill(bytes => {
+      if not tasks.yield_now() { fail io.error(out, :canceled) }
+      add(bytes)
+    }))
+  })
+
+  if received is some(signal) { Signals.exit_with_signal(signal) }
 }
 
 fn parse_range(text: Str) -> Clip fails BadRequest {
