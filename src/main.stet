@@ -37,6 +37,11 @@ fn cut(path: Path, ranges: [Text], options: Cut) {
   claim before io.save_with(saved, _, _) { io.is_same_file(path, saved) returned false }
   claim never uses files except [files.read, io.save_with]
 
+  // The source is the file that was named, and a cut that succeeds has been saved to --out.
+  claim before Source.read(file) { file.name == path.display() }
+  claim before io.save_with(saved, _, _) { saved == options.out.path() }
+  claim if succeeds { io.save_with returned _ }
+
   // What's written is the plan for this source, once.
   claim container.write_highlight.calls.size <= 1
   claim if succeeds { container.write_highlight returned _ }
@@ -53,6 +58,13 @@ fn cut(path: Path, ranges: [Text], options: Cut) {
       and every i, range in ranges {
         if Clip.parse(range) returns clip { planned_clips[i] == clip }
       }
+  }
+
+  // The rest of the plan is the ranges of --clips, in their order.
+  claim before highlight.plan(_, planned_clips, _) {
+    if options.clips is not none {
+      any clips.parse_list(_) returned listed { planned_clips[ranges.size..] == listed }
+    }
   }
 
   // The plan is for the languages that were asked for, or else for all of them.
@@ -97,6 +109,8 @@ fn parse_range(text: Str) -> Clip fails BadRequest {
 
 // Reads standard input if there's no path. After `< file`, that's a file which `out` might name.
 fn read_ranges(path: Path?, out: Path) -> List<Clip> {
+  claim if succeeds { clips.parse_list returned result }
+
   redirected = if path is none { io.open_stdin() } else { none }
   stat = if path is some(list) { io.stat(list) } else { redirected?.stat() }
   if stat is some(input) and io.stat(out) is some(output) and input.is_same_file(output) {
