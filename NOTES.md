@@ -9,6 +9,13 @@
 - **May two tracks share bytes?** SPEC.md doesn't say. A file in which they do is refused as damaged,
   since one track would be playing the other's samples, and nothing says which. So a recorder can't
   save space by storing one silence for two languages.
+- **Should samples have checksums?** They have none, so a damaged sample is copied into a highlight
+  with no warning. So is one that's overwritten during the cut by something that keeps the match's
+  size and time. A checksum for each chunk would catch both, but it changes the format, and a cut
+  would have to read whole chunks.
+- **Should a highlight with no commentary be possible?** SPEC.md speaks of a list of languages, and
+  an empty `--languages` is refused, so that a script's unset variable can't give a silent clip. The
+  alternative is a word for it, such as `--languages none`.
 
 ## Rules that must always hold
 1. Every clip's stored picture begins at the last keyframe at or before the start that I asked for.
