@@ -1,21 +1,11 @@
 # Notes
 
 ## Open questions
-- **Is a match cut while it's still being recorded?** SPEC.md wants a clip "moments after" a wicket,
-  but says nothing of a file that's growing. This program takes finished files only, and makes the
-  cut quick by reading just the tables and the clips' own bytes.
-- **What should a range that runs past the end of the match give?** It's refused, since a clip that's
-  silently shorter than was asked for could miss the wicket.
-- **May two tracks share bytes?** SPEC.md doesn't say. A file in which they do is refused as damaged,
-  since one track would be playing the other's samples, and nothing says which. So a recorder can't
-  save space by storing one silence for two languages.
-- **Should samples have checksums?** They have none, so a damaged sample is copied into a highlight
-  with no warning. So is one that's overwritten during the cut by something that keeps the match's
-  size and time. A checksum for each chunk would catch both, but it changes the format, and a cut
-  would have to read whole chunks.
-- **Should a highlight with no commentary be possible?** SPEC.md speaks of a list of languages, and
-  an empty `--languages` is refused, so that a script's unset variable can't give a silent clip. The
-  alternative is a word for it, such as `--languages none`.
+- **Should a live match survive a power cut?** The owner names a signal, a kill and a full disk. The
+  recorder syncs its first second and then only when it stops, so a power cut can lose the seconds
+  between, or leave bytes that are refused as damage. Ignoring those would break rule 10.
+- **Should a wait follow a new recording under the same name?** It fails at once, since the ranges
+  were chosen for the old match, and would show something else in the new one.
 
 ## Rules that must always hold
 1. Every clip's stored picture begins at the last keyframe at or before the start that I asked for.
@@ -26,9 +16,19 @@
 5. I get the languages that I asked for, and no others.
 6. A cut never harms the match, and never leaves half a highlight file.
 7. A file whose tables are damaged is refused, and not cut wrongly.
+8. A highlight from a live match, whenever it's cut, is byte for byte the one that the same cut of
+   the plain match gives.
+9. Wherever a live match's file stops, every whole second in it can be cut, and nothing beyond them
+   is used.
+10. A live match with damaged tables is refused, and never passes for a shorter one.
+11. If another recording overwrites a live match during a cut or a wait, the highlight never mixes
+    the two.
 
 ## Other rules
 - A range includes its start and leaves out its end, and can't be empty. A cut needs at least one.
+- A range that runs past the end of a finished match is refused, and so are an empty `--languages`
+  and a file whose tracks share bytes.
+- Samples have no checksums, and memory has no limit, since matches come from our own recorder.
 - Ranges may overlap or repeat. Each is stored in full, and none are merged or sorted.
 - Ranges on the command line come before those from `--clips`.
 - A line of `--clips` may end in LF, CR LF, CR or any of Unicode's other line ends.
@@ -40,9 +40,27 @@
 - An option that's given twice is refused.
 - `--out` replaces a file that's there, unless it's the match or the `--clips` file. That includes
   `--clips - < FILE`, unless another program has already read part of that input.
-- Ctrl-C, SIGTERM or SIGHUP stops a command and removes its unfinished file. That waits until the
-  tables are worked out, for at most 5 s. After that, a second Ctrl-C, `kill -9` or a power cut, a
-  hidden `.NAME.….saving~` may stay beside `--out`, until the next save under that name.
+- Ctrl-C, SIGTERM or SIGHUP stops a command and removes its unfinished file, unless that's a live
+  match with a whole second. That waits until the tables are worked out, for at most 5 s. After
+  that, a second Ctrl-C, `kill -9` or a power cut, a hidden `.NAME.….saving~` may stay beside
+  `--out`, until the next save under that name.
 - A match and `--out` have to be files, and not pipes.
 - A generated match has ten wickets, one in each tenth. A wicket's range runs from 12 s before it to
   8 s after, or as much of that as the match has. The same options give the same file.
+
+### Live matches
+- `generate --live` has the same samples, chunks and wickets as `generate`. Its file replaces `--out`
+  once the first second is whole. After N seconds it holds the samples that begin before N seconds.
+- `--speed` and `--until` don't change the bytes, so an unfinished match is the start of the whole.
+- With `--speed`, a second is written when it has been played, and a recorder that's late catches up.
+- A signal, a kill, a full disk or a failure to print a wicket leaves an unfinished match.
+- A recorder whose file is overwritten in place stops with 1. One whose file is moved, removed or
+  replaced by name goes on writing the file that it began.
+- A second that's only partly written is ignored, unless its header or its tables are all there and
+  are damaged. A file with no whole second is refused as cut short, even with `--wait`.
+- Bytes after the last second of a finished match are damage.
+- `--wait` counts from when the ranges have been read. It only waits for ranges, so a missing file or
+  language, damage or an `--out` that can't be written is reported at once.
+- A wait ends with 1 as soon as the match is overwritten, replaced, moved or removed.
+- A live match of 30 hours is at most a tenth larger than the plain one, and ten wickets are cut from
+  it in under two seconds.
