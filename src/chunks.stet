@@ -194,6 +194,13 @@ pub fn Layout.place(edit self, track: Int, samples: Positive, size: Positive) fa
   @section_size = Total.of(@section_size + size) else fail TooLarge {}
 }
 
+// Leaves the bytes up to this offset unused.
+pub fn Layout.skip_to(edit self, offset: Total) {
+  require offset >= @section_size
+
+  @section_size = offset
+}
+
 // Whether these are the chunks of `before`, and then one of so many samples at an offset.
 pub spec fn Chunks.add_one_to(self, before: Chunks, samples: Int, offset: Int) -> Bool {
   @lengths.items == before.lengths.items + [samples]

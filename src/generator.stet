@@ -96,10 +96,9 @@ fn interleave(feeds: [Feed], length: Positive) -> Layout fails TooLarge {
   var layout = Layout(feeds.size)
   for second in 1..=length.ceil_div(1000) {
     for track, feed in feeds {
-      durations = feed.samples.durations
       sizes = feed.samples.sizes
       first = layout.tracks[track].lengths.total
-      end = durations.index_at(min(second * feed.rate, durations.total) - 1) + 1
+      end = feed.samples.count_before(second * feed.rate)
       if first < end {
         layout.place(track, end - first, sizes.start(end) - sizes.start(first))
       }

@@ -50,6 +50,12 @@ pub fn Samples.start(self, sample: Int) -> Instant {
   @durations.start(sample) * per_tick
 }
 
+// Returns how many samples begin before a tick.
+pub fn Samples.count_before(self, tick: Int) -> Total {
+  end = min(tick, @durations.total)
+  if end <= 0 { 0 } else { @durations.index_at(end - 1) + 1 }
+}
+
 pub spec fn Samples.begins(self, sample: Int) -> Int { @durations.items[..sample].sum() * per_tick }
 
 pub spec fn Samples.is_keyframe(self, sample: Int) -> Bool { @groups.has_start_at(sample) }
@@ -131,6 +137,23 @@ pub fn Samples.followed_by(take self, source: Samples, window: Window) -> Sample
   durations.extend(source.durations, window.first, window.end)
   sizes.extend(source.sizes, window.first, window.end)
   extend_groups(edit groups, source.groups, window)
+  Samples { durations, sizes, groups }
+}
+
+// Returns the samples in a window, with the groups at its ends shortened to fit. So the first
+// counts as a keyframe, even if it wasn't one.
+pub fn Samples.excerpt(self, window: Window) -> Samples fails TooLarge {
+  require window.end <= @count()
+
+  var durations = Runs(), sizes = Runs(), groups = Runs()
+  durations.extend(@durations, window.first, window.end)
+  sizes.extend(@sizes, window.first, window.end)
+  next_keyframe = min(@groups.start(@groups.index_at(window.first) + 1), window.end)
+  groups.push(next_keyframe - window.first)
+  if next_keyframe < window.end {
+    extend_groups(edit groups, @groups, Window { first: next_keyframe, end: window.end })
+  }
+
   Samples { durations, sizes, groups }
 }
 
