@@ -1,7 +1,8 @@
 # The container
-A match and a highlight have the same format. A file is the eight bytes `CRICKET1`, and then two
-sections in either order. A generated match has its tables last, as a recorder would leave them. A
-highlight has them first, so that it can play while it downloads.
+A plain match and a highlight have the same format, and a live match has [its own](#live-matches).
+A plain file is the eight bytes `CRICKET1`, and then two sections in either order. A generated match
+has its tables last, as a recorder would leave them. A highlight has them first, so that it can play
+while it downloads.
 
 A section begins with a header of 12 bytes: a tag of four letters, and the section's size with that
 header, as a big-endian 64-bit number.
@@ -43,3 +44,41 @@ the edit's start, and shows nothing until that start.
 
 That sum is exact at any rate, and an edit's length is shared by all the tracks. So nothing is
 rounded, and there's no error to build up from one clip to the next.
+
+## Live matches
+A live match only ever grows at its end, and no byte of it is written twice. It's the eight bytes
+`CRICLIVE`, eight bytes of *identity*, and then blocks. Different recordings have different
+identities. A block has a header of 20 bytes, then its tables, and then any samples.
+
+| Header field | Bytes | Meaning |
+|-|-|-|
+| tag | 4 | `TRKS`, `PLAY` or `LAST`. |
+| tables' size | 8 | Big-endian, as are the checksums. |
+| tables' checksum | 4 | The CRC-32 of the block's tables. |
+| header's checksum | 4 | The CRC-32 of the file's first 16 bytes, followed by the first 16 bytes of every header so far, this one included. |
+
+So a block only fits in its own place in its own recording, and no size is believed until it has
+been checked.
+
+The first block is `TRKS`, and has no samples. Its tables are the language and the rate of each
+track, as above. Each later block is one second of play. It's `PLAY` unless it's the match's last,
+which is `LAST`. That marks the match as finished, and nothing may follow it. A second's tables begin
+with a number, its milliseconds, which is 1000 for `PLAY` and from 1 to 1000 for `LAST`. Then each
+track has these, for its samples that begin in that second. If there are none, the tables are empty.
+
+| Field | Form | Meaning |
+|-|-|-|
+| mid-group | number | 1 if the first sample isn't a keyframe, and otherwise 0. A track's very first sample is one. |
+| durations | table | For each sample, its ticks. |
+| sizes | table | For each sample, its bytes. |
+| keyframes | table | For the first sample and each later keyframe, the samples from it up to the next keyframe or the end of the second. |
+
+The samples follow back to back, a track at a time, and each track's are one chunk. After any second,
+every track's samples last at least as long as the seconds so far. The match has one edit, which is
+all of those seconds, from tick 0 of each track.
+
+### Reading one that isn't finished
+A second is *whole* if the file has all of its header, tables and samples. A reader takes the blocks
+in order, and stops at the first that isn't whole. It checks each header and each block's tables
+that the file has in full, and refuses the file if any is wrong. So damage can't be mistaken for the
+place where the recorder has got to.

@@ -9,6 +9,7 @@ import ./chunks { Chunks }
 import ./recording { Damage, Language, Rate, Recording, Role, Track }
 import ./runs { Positive, Run, Runs, Total, next_run_follows, runs_decide_items }
 import ./samples { Instant, Samples }
+import ./seconds { Channel, Part, Second, SecondLength }
 
 const checksum_size = 4
 
@@ -31,18 +32,29 @@ fn put_tracks(edit out: List<u8>, tracks: [Track]) {
 fn put_track(edit out: List<u8>, track: Track) {
   claim out == old out + track_bytes(track)
 
-  match track.role {
-    :picture => cursor.put_length_prefixed(edit out, "")
-    :commentary(language) => cursor.put_length_prefixed(edit out, language)
-  }
-
+  put_role(edit out, track.role)
   put_number(edit out, track.rate)
-  put_runs(edit out, track.samples.durations)
-  put_runs(edit out, track.samples.sizes)
-  put_runs(edit out, track.samples.groups)
+  put_samples(edit out, track.samples)
   put_runs(edit out, track.chunks.lengths)
   put_runs(edit out, track.chunks.steps)
   for start in track.edit_starts { put_number(edit out, start) }
+}
+
+fn put_role(edit out: List<u8>, role: Role) {
+  claim out == old out + role_bytes(role)
+
+  match role {
+    :picture => cursor.put_length_prefixed(edit out, "")
+    :commentary(language) => cursor.put_length_prefixed(edit out, language)
+  }
+}
+
+fn put_samples(edit out: List<u8>, samples: Samples) {
+  claim out == old out + samples_bytes(samples)
+
+  put_runs(edit out, samples.durations)
+  put_runs(edit out, samples.sizes)
+  put_runs(edit out, samples.groups)
 }
 
 fn put_runs(edit out: List<u8>, table: Runs) {
@@ -250,6 +262,54 @@ fn read_number(edit input: Cursor) -> Int fails Damage {
 
   number = input.varint() catch _ { fail :malformed_tables }
   Int.of(number) else fail :malformed_tables
+}
+
+// ## The tables of a live match, whose checksums are in its blocks' headers
+
+pub fn encode_channels(channels: [Channel]) -> List<u8> {
+  var out = List<u8>()
+  for channel in channels {
+    put_role(edit out, channel.role)
+    put_number(edit out, channel.rate)
+  }
+
+  out
+}
+
+pub fn decode_channels(bytes: [u8]) -> List<Channel> fails Damage {
+  var input = cursor.new(bytes), channels = List<Channel>()
+  while not input.is_at_end() {
+    role = read_role(edit input)
+    rate = Rate.of(read_number(edit input)) else fail :malformed_tables
+    channels.push(Channel { role, rate })
+  }
+
+  channels
+}
+
+pub fn encode_second(second: Second) -> List<u8> {
+  var out = List<u8>()
+  put_number(edit out, second.length)
+  for part in second.parts {
+    put_number(edit out, if part.is_mid_group { 1 } else { 0 })
+    put_samples(edit out, part.samples)
+  }
+
+  out
+}
+
+pub fn decode_second(bytes: [u8]) -> Second fails Damage {
+  var input = cursor.new(bytes), parts = List<Part>()
+  length = SecondLength.of(read_number(edit input)) else fail :malformed_tables
+  while not input.is_at_end() { parts.push(read_part(edit input)) }
+
+  Second { length, parts }
+}
+
+fn read_part(edit input: Cursor) -> Part fails Damage {
+  flag = read_number(edit input)
+  if flag > 1 { fail :malformed_tables }
+  Part { is_mid_group: flag == 1, samples: read_samples(edit input) }
 }
 
 // ## The bytes of each part of the tables

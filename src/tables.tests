@@ -107,3 +107,37 @@ test "impossible values are refused, even with a right checksum" {
   expect with_bytes_at(23, [1]) fails :bad_edits
   expect with_bytes_at(23, huge) fails :bad_edits
 }
+
+test "a live match's list of tracks, worked by hand" {
+  bytes: List<u8> = [0, 25, 2, 'e', 'n', 0x80, 1]
+  channels = [Channel { role: :picture, rate: 25 }, Channel { role: :commentary("en"), rate: 128 }]
+  expect decode_channels(bytes) == channels and encode_channels(channels) == bytes
+  expect decode_channels(bytes[..each(1, 3, 4, 5, 6)]) fails :malformed_tables
+  expect decode_channels([0, 0]) fails :malformed_tables
+}
+
+const second_by_hand: List<u8> = [
+  120,            // 120 ms
+  1,              // the picture begins partway through a group
+  1, 3, 1,        // durations
+  2, 1, 9, 2, 4,  // sizes
+  2, 1, 2, 1, 1,  // keyframes
+  0, 0, 0, 0,     // a commentary with no samples
+]
+
+test "a second, worked by hand" {
+  second = decode_second(second_by_hand)
+  expect second.length == 120 and second.sample_bytes() == 17
+  expect second.parts.map(part => (part.is_mid_group, Int(part.samples.groups.size)))
+    == [(true, 2), (false, 0)]
+  expect encode_second(second) == second_by_hand
+}
+
+test "a second with impossible values is refused" {
+  expect decode_second([]) fails :malformed_tables
+  expect decode_second(concat([[0], second_by_hand[1..]])) fails :malformed_tables
+  expect decode_second(concat([[0xe9, 7], second_by_hand[1..]])) fails :malformed_tables  // 1001 ms
+  expect decode_second(concat([[120, 2], second_by_hand[2..]])) fails :malformed_tables
+  expect decode_second(concat([[120, 1, 1, 4], second_by_hand[4..]])) fails :bad_counts
+  expect decode_second(second_by_hand + [0]) fails :malformed_tables
+}
