@@ -1,4 +1,5 @@
 // Invents a match: its tables, its wickets, and random bytes for its samples.
+import crc
 import random { Rng }
 import ./chunks { Layout }
 import ./clips { Clip }
@@ -17,6 +18,8 @@ table Codec | rate: Rate | sample_ticks: Positive {
   radio     | 32_000     | 1152
   phone     | 8000       | 160
 }
+
+const block_size = 1 << 16  // Random bytes are drawn so many at a time.
 
 const wicket_count = 10
 const run_up_ms = 12_000
@@ -119,6 +122,28 @@ pub fn invent_wickets(edit rng: Rng, length: Positive) -> List<Wicket> {
 
 // Passes `size` random bytes to `add`, a block at a time.
 pub fn invent_bytes<E>(edit rng: Rng, size: Int, add: fn([u8]) fails E) {
-  block_size = 1 << 16
   for at in 0..size by block_size { add(rng.bytes(min(block_size, size - at))) }
+}
+
+// Gives the same bytes as `invent_bytes`, in pieces of any size.
+pub type ByteSupply { rng: Rng, undrawn: Int, drawn: List<u8> = [] }
+
+pub fn ByteSupply.new(take rng: Rng, size: Int) -> ByteSupply { ByteSupply { rng, undrawn: size } }
+
+pub fn ByteSupply.next(edit self, size: Size) -> List<u8> {
+  require size <= @drawn.size + @undrawn
+
+  while @drawn.size < size {
+    block = @rng.bytes(min(block_size, @undrawn))
+    @undrawn -= block.size
+    @drawn.extend(block)
+  }
+
+  rest = @drawn.split_off(size)
+  replace(edit @drawn, rest)
+}
+
+// These three decide all of a match, so they tell one recording from another.
+pub fn identity(seed: Int, length: Positive, languages: [Language]) -> u64 {
+  crc.crc64(0, "{seed} {length} {languages.join(",")}")
 }

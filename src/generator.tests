@@ -19,3 +19,11 @@ test "a match that the tables can't hold is refused" {
   var rng = random.new(1)
   expect invent_match(edit rng, 1 << 52, []) fails TooLarge {}
 }
+
+test "a supply gives the same bytes however they're asked for" (seed: Int) {
+  var rng = random.new(seed)
+  sizes = List.filled_by(5, _ => rng.below(rng.choice([2, 9000, 140_000]) else never))
+  var supply = ByteSupply(rng, sizes.sum()), expected = List<u8>()
+  invent_bytes(edit rng, sizes.sum(), block => expected.extend(block))
+  expect sizes.flat_map(size => supply.next(size)) == expected
+}

@@ -7,11 +7,13 @@ import system
 import tasks
 import ./clips { Clip }
 import ./container { Source }
-import ./generator
+import ./generator { ByteSupply, Wicket }
 import ./highlight { Refusal }
+import ./live
 import ./options { Command, Cut, Generate }
-import ./recording { Damage }
+import ./recording { Damage, Recording }
 import ./runs { TooLarge }
+import ./seconds { second_ms }
 import ./summary
 
 // The user asked for something that makes no sense, whatever the match holds.
@@ -21,15 +23,57 @@ fn generate(options: Generate) {
   var rng = random.new(options.seed)
   recording = generator.invent_match(edit rng, options.length.ms, options.languages.codes)
   wickets = generator.invent_wickets(edit rng, options.length.ms)
+  if options.live {
+    record(options, recording, wickets, ByteSupply(rng, recording.sample_bytes()))
+    return
+  }
+
   save(options.out.path(), add => container.write_match(recording, add, () => {
     generator.invent_bytes(edit rng, recording.sample_bytes(), add)
   }))
 
-  io.with_stdout(
-    add => for index, wicket in wickets {
-      add("{wicket.clip}  # wicket {index + 1}, {wicket.dismissal}\n")
+  print_wickets(wickets, after: 0, up_to: recording.length())
+}
+
+// Once the first second has been saved, the file is a sound match wherever the program stops.
+fn record(options: Generate, recording: Recording, wickets: [Wicket], take supply: ByteSupply) {
+  out = options.out.path()
+  identity = generator.identity(options.seed, options.length.ms, options.languages.codes)
+  (opening, start) = live.opening(identity, seconds.channels_of(recording))
+  var place = start, growing: io.File? = none
+  for index in 0..recording.length().ceil_div(second_ms) {
+    second = seconds.second_of(recording, index)
+    played = index * second_ms + second.length
+    samples = supply.next(Size(second.sample_bytes()))
+    before = copy place
+    block = place.add_second(second, samples, is_last: played == recording.length())
+    if index == 0 {
+      save(out, add => add(opening + block))
+      growing = open_to_grow(out)
+    } else if growing is some(file) {
+      before.fail_if_overwritten(file)
+      file.write_at(before.end, block)
     }
-  )
+
+    print_wickets(wickets, after: index * second_ms, up_to: played)
+  }
+
+  if growing is some(file) { file.sync() }
+}
+
+// Returns none for /dev/null, which is all that a save accepts apart from a file.
+fn open_to_grow(path: Path) -> io.File? {
+  if io.stat(path) is some(stat) and stat.kind is not :file { return none }
+  io.open_to_write(path, create: false)
+}
+
+// Prints the wickets whose ranges end between two times.
+fn print_wickets(wickets: [Wicket], after: Int, up_to: Int) {
+  for index, wicket in wickets {
+    if after < wicket.clip.end <= up_to {
+      io.with_stdout(add => add("{wicket.clip}  # wicket {index + 1}, {wicket.dismissal}\n"))
+    }
+  }
 }
 
 fn cut(path: Path, ranges: [Text], options: Cut) {

@@ -307,3 +307,25 @@ test "a match that's overwritten during a cut never gives a mixed highlight" wit
     }
   })
 }
+
+// ## Live matches
+
+test "a live match has the plain match's samples and wickets" with scenarios {
+  (length, tags) = each(
+    ("0.001", "TRKS LAST"),
+    ("1", "TRKS LAST"),
+    ("2.001", "TRKS PLAY PLAY LAST"),
+    ("12", "TRKS{" PLAY".repeat(11)} LAST"),
+  )
+
+  with_tool(() => {
+    options = "--length {length} --languages ur,en,hi,ta"
+    expect output_of("generate -o live --live {options}")
+      == output_of("generate -o plain {options}")
+    player.expect_same_match(bytes_of("live"), bytes_of("plain"))
+    expect player.blocks_of(bytes_of("live")).map(block => block.0).join(" ") == tags
+
+    _ = output_of("generate -o again --live {options}")
+    expect bytes_of("again") == bytes_of("live")
+  })
+}

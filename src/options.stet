@@ -18,6 +18,7 @@ pub data Generate {
   length: Length = Length { ms: 600_000 },  // how long it lasts
   languages: Languages = Languages { codes: ["en", "hi", "ta"] },  // its commentaries
   seed: Int = 1,  // the same seed gives the same match
+  live: Bool,  // record it a second at a time, so that it can be cut meanwhile
 }
 
 pub Generate is cli.Cli {

@@ -27,6 +27,7 @@ fn expanded(edit input: Cursor) -> List<Int> {
 }
 
 fn load(file: [u8]) -> Movie {
+  if file.starts_with("CRICLIVE") { return load_live(file).0 }
   index = section(file, "TABL")
   expect index.load_be32(12) == crc.crc32(0, index[16..])
 
@@ -70,6 +71,60 @@ fn load_samples(edit input: Cursor, data: [u8]) -> List<Sample> {
 
   samples
 }
+
+// Reads a live match that stops at the end of a block. Also returns each block's tag and end.
+fn load_live(file: [u8]) -> (Movie, List<(Text, Int)>) {
+  var input = cursor.new(file), tracks = List<Track>(), blocks = List<(Text, Int)>(), length = 0
+  var chained = copy input.bytes(16)
+  while not input.is_at_end() {
+    header = input.bytes(20)
+    chained.extend(header[..16])
+    index = input.bytes(Int(header.load_be64(4)))
+    expect header.load_be32(12) == crc.crc32(0, index)
+    expect header.load_be32(16) == crc.crc32(0, chained)
+
+    var fields = cursor.new(index)
+    if blocks.is_empty() {
+      while not fields.is_at_end() {
+        language = fields.length_prefixed().utf8_lossy()
+        tracks.push(Track { language, rate: number(edit fields), samples: [], edit_starts: [0] })
+      }
+    } else {
+      length += number(edit fields)
+      for edit track in tracks {
+        load_part(edit track, edit fields, edit input, blocks.size - 1)
+      }
+    }
+
+    expect fields.is_at_end()
+    blocks.push((header[..4].utf8_lossy(), input.position()))
+  }
+
+  (Movie { edit_lengths: [length], tracks }, blocks)
+}
+
+fn load_part(edit track: Track, edit fields: Cursor, edit data: Cursor, second: Int) {
+  is_mid_group = number(edit fields) == 1
+  durations = expanded(edit fields)
+  sizes = expanded(edit fields)
+  keyframes = expanded(edit fields).flat_map(count => List.filled_by(count, i => i == 0))
+  for i, ticks in durations {
+    start = if track.samples.last() is some(last) { last.start + last.duration } else { 0 }
+    expect start / 1000 / track.rate == second
+    track.samples.push(Sample {
+      start,
+      duration: ticks * 1000,
+      is_keyframe: keyframes[i] and not (i == 0 and is_mid_group),
+      bytes: copy data.bytes(sizes[i]),
+    })
+  }
+}
+
+// Returns the tag of each of a live match's blocks, and where it ends.
+pub fn blocks_of(live: [u8]) -> List<(Text, Int)> { load_live(live).1 }
+
+// Fails the test unless the two files have just the same tracks, samples and edits.
+pub fn expect_same_match(one: [u8], other: [u8]) { expect load(one) == load(other) }
 
 // Returns the edit that's playing at a millisecond, and where the track is then.
 fn Movie.seek(self, track: Track, ms: Int) -> (Int, Int) {
