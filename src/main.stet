@@ -20,6 +20,14 @@ import ./summary
 data BadRequest { message: Text }
 
 fn generate(options: Generate) {
+  if not options.live and (options.speed is not none or options.until is not none) {
+    fail BadRequest { message: "--speed and --until need --live" }
+  }
+
+  if options.until is some(until) and (until.ms % second_ms != 0 or until.ms >= options.length.ms) {
+    fail BadRequest { message: "--until must be a whole number of seconds, below --length" }
+  }
+
   var rng = random.new(options.seed)
   recording = generator.invent_match(edit rng, options.length.ms, options.languages.codes)
   wickets = generator.invent_wickets(edit rng, options.length.ms)
@@ -41,12 +49,21 @@ fn record(options: Generate, recording: Recording, wickets: [Wicket], take suppl
   identity = generator.identity(options.seed, options.length.ms, options.languages.codes)
   (opening, start) = live.opening(identity, seconds.channels_of(recording))
   var place = start, growing: io.File? = none
-  for index in 0..recording.length().ceil_div(second_ms) {
+  stop = options.until?.ms else recording.length()
+  began = Clock.monotonic()
+  for index in 0..stop.ceil_div(second_ms) {
     second = seconds.second_of(recording, index)
     played = index * second_ms + second.length
     samples = supply.next(Size(second.sample_bytes()))
     before = copy place
+
+    // allow(slow-guard): it only loops over the tracks.
     block = place.add_second(second, samples, is_last: played == recording.length())
+    if options.speed is some(speed) {
+      pause = began + Duration.from_ms(played) / speed - Clock.monotonic()
+      if pause > 0s { _ = tasks.sleep(pause) }
+    }
+
     if index == 0 {
       save(out, add => add(opening + block))
       growing = open_to_grow(out)

@@ -329,3 +329,105 @@ test "a live match has the plain match's samples and wickets" with scenarios {
     expect bytes_of("again") == bytes_of("live")
   })
 }
+
+// Returns what `generate --live` has written after so many seconds of a whole live match.
+fn after_seconds(whole: [u8], count: Int) -> [u8] { whole[..player.blocks_of(whole)[count].1] }
+
+test "--until leaves the start of the whole live match, and prints the wickets in it"
+    with scenarios {
+  with_tool(() => {
+    wickets = output_of("generate -o whole --live --length 12.5").lines()
+    for until in [1, 10, 12] {
+      printed = output_of("generate -o match --live --length 12.5 --until {until}").lines()
+      expect bytes_of("match") == after_seconds(bytes_of("whole"), until)
+      expect printed == wickets.filter(line => clips.parse_list(line)[0].end <= until * 1000)
+    }
+  })
+}
+
+test "a wrong --speed or --until is refused" with scenarios {
+  with_tool(() => {
+    wrong_speeds = ["0", "-1", "1.5", "fast"].map(speed => "--live --speed {speed}")
+    wrong_times = ["0", "1.5", "3", "4", "-1", "soon"].map(time => "--live --until {time}")
+    for options in wrong_speeds + wrong_times + ["--speed 1", "--until 1"] {
+      expect run_command("generate -o match --length 3 {options}").exit_code == 2
+      expect read_file_bytes("match") is none
+    }
+  })
+}
+
+test "each second is written once it has been played, and each wicket is printed then"
+    with scenarios {
+  speed = each(1, 4)
+  with_tool(() => {
+    wickets = output_of("generate -o whole --live --length 14").lines()
+    write_file("match", "old")
+    process = scenarios.start_command("generate -o match --live --length 14 --speed {speed}")
+    scenarios.wait(500ms / speed)
+    expect bytes_of("match") == "old".bytes
+    for count in 1..=14 {
+      expect process.exit_code() is none
+      scenarios.wait(1s / speed)
+      expect bytes_of("match") == after_seconds(bytes_of("whole"), count)
+      expect process.stdout().lines()
+        == wickets.filter(line => clips.parse_list(line)[0].end <= count * 1000)
+    }
+
+    expect process.exit_code() == 0
+  })
+}
+
+test "a recorder that's stopped leaves what was there, or what it has recorded" with scenarios {
+  signal: unix.SignalKind = each(:int, :term, :hup, :kill)
+  with_tool(() => {
+    _ = output_of("generate -o whole --live --length 3")
+    whole = bytes_of("whole")
+    var lengths = Set<Int>()
+    for operation in 1..=80 {
+      write_file("match", "old")
+      process = scenarios.start_command("generate -o match --live --length 3")
+      (exit_code, signaled) = sim.pause_at_file_operation(
+        operation,
+        1m,
+        () => process.wait_for_exit(1m),
+        _ => process.signal(signal),
+      )
+
+      left = bytes_of("match")
+      if left != "old".bytes {
+        count = player.blocks_of(left).size - 1
+        expect count > 0 and left == after_seconds(whole, count)
+        _ = lengths.add(count)
+      }
+
+      if signal != :kill { expect all_files().keys().sorted() == ["match", "whole"] }
+      if signaled is none {
+        expect exit_code == 0 and left == whole and lengths.size == 3
+        return
+      }
+
+      expect exit_code == 128 + signal.number
+    }
+
+    panic("the command has more file operations than were tried")
+  })
+}
+
+test "a live match can be recorded to /dev/null, for its wickets" with scenarios {
+  with_tool(() => {
+    expect output_of("generate -o /dev/null --live --length 3")
+      == output_of("generate -o plain --length 3")
+  })
+}
+
+test "a recorder never writes into a file that has overwritten its own" with scenarios {
+  other = each("--live --seed 2", "")
+  with_tool(() => {
+    _ = output_of("generate -o other --length 4 {other}")
+    process = scenarios.start_command("generate -o match --length 4 --live --speed 1")
+    scenarios.wait(2500ms)
+    write_file("match", bytes_of("other"))
+    expect process.wait_for_exit(1s) == 1 and process.stderr().contains("changed")
+    expect bytes_of("match") == bytes_of("other")
+  })
+}

@@ -19,10 +19,18 @@ pub data Generate {
   languages: Languages = Languages { codes: ["en", "hi", "ta"] },  // its commentaries
   seed: Int = 1,  // the same seed gives the same match
   live: Bool,  // record it a second at a time, so that it can be cut meanwhile
+  speed: Speed?,  // with --live, record N seconds of play each second (no pause by default)
+  until: Length?,  // with --live, stop at this whole second, and leave the match unfinished
 }
 
+type Speed = Int where it >= 1, "must be a whole number from 1"
+
 pub Generate is cli.Cli {
-  out as "-o --out", length as "--length TIME", languages as "--languages LIST"
+  out as "-o --out",
+  length as "--length TIME",
+  languages as "--languages LIST",
+  speed as "--speed N",
+  until as "--until TIME"
 }
 
 pub data Cut {
