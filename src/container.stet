@@ -123,6 +123,11 @@ pub fn Source.read(file: io.File) -> Source fails Damage | io.Error {
   Source { file, data_start: samples.start, recording: tables.decode(bytes, samples.size) }
 }
 
+// A live match's offsets count from the start of its file, as if all of it were the data section.
+pub fn Source.of_whole_file(file: io.File, take recording: Recording) -> Source {
+  Source { file, data_start: 0, recording }
+}
+
 // Passes some bytes of the data section to `add`, a block at a time.
 fn Source.copy_data(
   self,
@@ -184,7 +189,7 @@ fn read_section(file: io.File, start: Int) -> Section fails Damage | io.Error {
   Section { kind, start, size }
 }
 
-fn read_bytes(file: io.File, at: Int, size: Int) -> List<u8> fails Damage | io.Error {
+pub fn read_bytes(file: io.File, at: Int, size: Int) -> List<u8> fails Damage | io.Error {
   file.read_exact(at, size) else fail Damage.cut_short
 }
 

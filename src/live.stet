@@ -1,10 +1,14 @@
 // A live match's file, as FORMAT.md describes it.
 import crc
 import io
-import ./seconds { Channel, Second }
+import ./container { Source }
+import ./recording { Damage }
+import ./runs { TooLarge, Total }
+import ./seconds { Channel, Joined, Second, second_ms }
 import ./tables
 
 const magic = "CRICLIVE"
+const preamble_size = 16
 const header_size = 20
 
 table Kind | tag: Str {
@@ -66,4 +70,77 @@ fn Place.add_block(edit self, kind: Kind, index: [u8], samples: [u8]) -> List<u8
   block = concat([header, index, samples])
   @pass_block(header, block.size)
   block
+}
+
+pub fn is_live(file: io.File) -> Bool fails io.Error {
+  file.stat().kind is :file and file.read_exact(0, magic.size) == magic.bytes
+}
+
+// An open live match, and the checked tables of the whole seconds that have been read from it.
+pub type Reader {
+  file: read io.File,
+  pub readonly place: Place,
+  pub readonly joined: Joined,
+  pub readonly is_finished: Bool = false,
+}
+
+// Reads all that's been recorded, which has to be at least a second.
+pub fn Reader.open(file: io.File) -> Reader fails Damage | TooLarge | io.Error {
+  preamble = file.read_exact(0, preamble_size) else fail Damage.cut_short
+  if not preamble.starts_with(magic) { fail Damage.not_a_recording }
+
+  var place = Place.after_preamble(preamble)
+  block = place.read_block(file, file.size()) else fail Damage.cut_short
+  if block.kind is not :tracks { fail Damage.bad_blocks }
+  place.pass_block(block.header, header_size + block.index.size)
+
+  var reader = Reader { file, place, joined: Joined(tables.decode_channels(block.index)) }
+  reader.catch_up()
+  if reader.joined.length == 0 { fail Damage.cut_short }
+  reader
+}
+
+// Reads the seconds that have become whole since the last call.
+pub fn Reader.catch_up(edit self) fails Damage | TooLarge | io.Error {
+  @place.fail_if_overwritten(@file)
+  file_size = @file.size()
+  while not @is_finished and @place.read_block(@file, file_size) is some(block) {
+    if block.kind is :tracks { fail Damage.bad_blocks }
+    second = tables.decode_second(block.index)
+    if block.kind is :play and second.length < second_ms { fail Damage.malformed_tables }
+
+    samples_start = @place.end + header_size + block.index.size
+    end = samples_start + second.sample_bytes()
+    if end > file_size { return }
+
+    @joined.add(second, Total.of(samples_start) else fail TooLarge {})
+    @place.pass_block(block.header, Int(end) - @place.end)
+    @is_finished = block.kind is :last
+  }
+
+  if @is_finished and file_size > @place.end { fail Damage.bad_blocks }
+}
+
+pub fn Reader.into_source(take self) -> Source fails Damage | TooLarge {
+  Source.of_whole_file(@file, (take @joined).into_recording())
+}
+
+// A block's header and tables, which both match their checksums.
+data Block { kind: Kind, header: List<u8>, index: List<u8> }
+
+// Reads the block that's next in a file of this size, or returns none if the file ends before the
+// block's tables do.
+fn Place.read_block(self, file: io.File, file_size: Size) -> Block? fails Damage | io.Error {
+  index_start = @end + header_size
+  if index_start > file_size { return none }
+
+  header = container.read_bytes(file, @end, header_size)
+  if header.load_be32(16) != crc.crc32(@checksum, header[..16]) { fail Damage.bad_checksum }
+  kind = Kind.all.first_where(each => header.starts_with(each.tag)) else fail Damage.bad_blocks
+  index_size = header.load_be64(4)
+  if index_size > file_size - index_start { return none }
+
+  index = container.read_bytes(file, index_start, Int(index_size))
+  if header.load_be32(12) != crc.crc32(0, index) { fail Damage.bad_checksum }
+  Block { kind, header, index }
 }

@@ -189,7 +189,14 @@ fn read_ranges(path: Path?, out: Path) -> List<Clip> {
 
 fn info(path: Path) {
   file = io.open(path)
-  description = summary.describe(Source.read(file).recording)
+  description = if live.is_live(file) {
+    reader = live.Reader.open(file)
+    is_finished = reader.is_finished
+    summary.describe(reader.into_source().recording, is_finished)
+  } else {
+    summary.describe(Source.read(file).recording)
+  }
+
   io.with_stdout(add => add(description))
 }
 

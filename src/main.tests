@@ -431,3 +431,30 @@ test "a recorder never writes into a file that has overwritten its own" with sce
     expect bytes_of("match") == bytes_of("other")
   })
 }
+
+test "info describes a finished live match just as it does the plain one" with scenarios {
+  options = "--length {each("0.001", "2", "2.001", "7.5")} --languages ur,en,hi,ta"
+  with_tool(() => {
+    _ = output_of("generate -o live --live {options}")
+    _ = output_of("generate -o plain {options}")
+    expect output_of("info live") == output_of("info plain")
+  })
+}
+
+test "a full disk leaves the old file, or an unfinished match" with scenarios {
+  with_tool(() => {
+    _ = output_of("generate -o whole --live --length 3")
+    ends = player.blocks_of(bytes_of("whole")).map(block => block.1)
+    count = each(0, 1, 2)
+    write_file("match", "old")
+    main_host().edit_disk(disk => { disk.free_bytes = ends[count] + 5000 })
+    expect run_command("generate -o match --live --length 3")
+      == refusal("\"match\": the disk is full")
+    if count == 0 {
+      expect bytes_of("match") == "old".bytes
+    } else {
+      expect bytes_of("whole").starts_with(bytes_of("match"))
+      expect output_of("info match").starts_with("plays for 0:00:0{count}.000, still recording\n")
+    }
+  })
+}

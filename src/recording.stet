@@ -53,6 +53,7 @@ pub table Damage   | message: Str {
   not_a_recording  | "it isn't a match or a highlight file"
   cut_short        | "it's cut short"
   bad_sections     | "it doesn't consist of one table section and one data section"
+  bad_blocks       | "it doesn't consist of a list of tracks and then seconds, up to its last one"
   bad_checksum     | "its tables don't match their checksum"
   malformed_tables | "its tables are malformed"
   bad_tracks       | "it doesn't have a picture track and then one track for each language"
@@ -93,7 +94,10 @@ pub fn Recording.of(
 fn roles_are_sound(tracks: [Track]) -> Bool {
   claim result == has_sound_roles(tracks)
 
-  roles = tracks.map(track => track.role)
+  can_be_roles(tracks.map(track => track.role))
+}
+
+pub fn can_be_roles(roles: [Role]) -> Bool {
   roles.first() is some(:picture) and Set.of(roles).size == roles.size
 }
 

@@ -1,6 +1,6 @@
 // Splits a match's tables into seconds, and joins seconds into the tables of what's been recorded.
 import ./chunks { Chunks, Layout }
-import ./recording { Damage, Language, Rate, Recording, Role, Track }
+import ./recording { Damage, Language, Rate, Recording, Role, Track, can_be_roles }
 import ./runs { Runs, TooLarge, Total }
 import ./samples { Samples, Window, per_tick }
 
@@ -64,7 +64,8 @@ data GrowingTrack {
   groups: Runs = Runs(),
 }
 
-pub fn Joined.new(channels: [Channel]) -> Joined {
+pub fn Joined.new(channels: [Channel]) -> Joined fails Damage {
+  if not can_be_roles(channels.map(channel => channel.role)) { fail :bad_tracks }
   Joined {
     tracks: channels.map(channel => GrowingTrack { channel }),
     layout: Layout(channels.size),

@@ -3,8 +3,10 @@ import unicode
 import ./clips { Clip, format_time }
 import ./recording { Recording }
 
-pub fn describe(recording: Recording) -> Text {
-  "plays for {format_time(recording.length())}\n\n{track_table(recording)}\n{edit_table(recording)}"
+pub fn describe(recording: Recording, is_finished: Bool = true) -> Text {
+  state = if is_finished { "" } else { ", still recording" }
+  heading = "plays for {format_time(recording.length())}{state}"
+  "{heading}\n\n{track_table(recording)}\n{edit_table(recording)}"
 }
 
 fn track_table(recording: Recording) -> Text {
