@@ -2,6 +2,7 @@
 import io
 import ./chunks { section_header_size }
 import ./highlight { Highlight }
+import ./live { Place }
 import ./recording { Damage, Recording }
 import ./runs { Total }
 import ./spans { Span, origins_of }
@@ -86,7 +87,12 @@ fn section_header(kind: Kind, size: Size) -> List<u8> {
 }
 
 // An open file whose tables have been read and checked. Its samples are left on the disk.
-pub type Source { file: read io.File, data_start: Int, pub readonly recording: Recording }
+pub type Source {
+  file: read io.File,
+  data_start: Int,
+  pub readonly recording: Recording,
+  live_place: Place? = none,  // For a live match, where the seconds that were read end.
+}
 
 data Section { kind: Kind, start: Int, size: Total }
 
@@ -124,8 +130,8 @@ pub fn Source.read(file: io.File) -> Source fails Damage | io.Error {
 }
 
 // A live match's offsets count from the start of its file, as if all of it were the data section.
-pub fn Source.of_whole_file(file: io.File, take recording: Recording) -> Source {
-  Source { file, data_start: 0, recording }
+pub fn Source.of_live(file: io.File, take recording: Recording, take place: Place) -> Source {
+  Source { file, data_start: 0, recording, live_place: place }
 }
 
 // Passes some bytes of the data section to `add`, a block at a time.
@@ -157,6 +163,9 @@ fn Source.copy_data(
 
     size = min(copy_block_size, end - at)
     block = read_bytes(@file, @data_start + at, size)
+
+    // This follows every read, so even a match that's overwritten and then put back is noticed.
+    if @live_place is some(place) { place.fail_if_overwritten(@file) }
     emit(block, add, edit written)
     at += size
   }

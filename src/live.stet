@@ -122,7 +122,7 @@ pub fn Reader.catch_up(edit self) fails Damage | TooLarge | io.Error {
 }
 
 pub fn Reader.into_source(take self) -> Source fails Damage | TooLarge {
-  Source.of_whole_file(@file, (take @joined).into_recording())
+  Source.of_live(@file, (take @joined).into_recording(), take @place)
 }
 
 // A block's header and tables, which both match their checksums.

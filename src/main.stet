@@ -100,6 +100,7 @@ fn cut(path: Path, ranges: [Text], options: Cut) {
 
   // The source is the file that was named, and a cut that succeeds has been saved to --out.
   claim before Source.read(file) { file.name == path.display() }
+  claim before live.Reader.open(file) { file.name == path.display() }
   claim before io.save_with(saved, _, _) { saved == options.out.path() }
   claim if succeeds { io.save_with returned _ }
 
@@ -140,14 +141,38 @@ fn cut(path: Path, ranges: [Text], options: Cut) {
     fail BadRequest { message: "--out is the file that's being cut" }
   }
 
-  // If the source changes meanwhile, its tables may not match its bytes, so nothing is saved.
+  // If the source is overwritten meanwhile, its tables may not match its bytes, so nothing is
+  // saved. A live match may grow, so its Source looks out for that in a way of its own.
   file = io.open(path)
-  save(out, add => file.fail_if_changed(() => {
-    source = Source.read(file)
-    languages = options.languages?.codes else source.recording.languages()
-    planned = highlight.plan(source.recording, wanted, languages)
-    _ = container.write_highlight(source, planned, add)
-  }))
+  save(out, add => {
+    if live.is_live(file) {
+      write_cut(read_as_far_as(file, wanted, options).into_source(), wanted, options, add)
+    } else {
+      file.fail_if_changed(() => write_cut(Source.read(file), wanted, options, add))
+    }
+  })
+}
+
+fn write_cut(source: Source, wanted: [Clip], options: Cut, add: fn([u8]) fails io.Error) {
+  languages = options.languages?.codes else source.recording.languages()
+  planned = highlight.plan(source.recording, wanted, languages)
+  _ = container.write_highlight(source, planned, add)
+}
+
+// Reads a live match, and fails if all that's wrong with the cut is that it comes too soon.
+fn read_as_far_as(file: io.File, wanted: [Clip], options: Cut) -> live.Reader {
+  reader = live.Reader.open(file)
+  present = reader.joined.languages()
+  if options.languages is some(asked) and not asked.codes.all(code => present.has(code)) {
+    return reader
+  }
+
+  if not reader.is_finished
+      and wanted.first_where(clip => clip.end > reader.joined.length) is some(late) {
+    fail Refusal.not_recorded_yet(late, reader.joined.length)
+  }
+
+  reader
 }
 
 // Like `io.save_with`, but a signal to stop removes the unfinished file before it ends the program.

@@ -458,3 +458,137 @@ test "a full disk leaves the old file, or an unfinished match" with scenarios {
     }
   })
 }
+
+test "wherever a live match stops, a cut of it is that of the plain match" (seed: Int)
+    with scenarios {
+  var rng = random.new(seed)
+  length = rng.between(1, 6000)
+  options = "--length {clips.format_time(length)} --seed {rng.below(1000)} --languages en,hi,ta,ur"
+  languages = rng.sample(["en", "hi", "ta", "ur"], rng.between(1, 4)).join(",")
+  with_tool(() => {
+    _ = output_of("generate -o plain {options}")
+    _ = output_of("generate -o whole --live {options}")
+    whole = bytes_of("whole")
+    ends = player.blocks_of(whole).map(block => block.1)
+    count = rng.between(1, ends.size - 1)
+    size = if count + 1 < ends.size {
+      rng.between(ends[count], ends[count + 1] - 1)
+    } else {
+      whole.size
+    }
+
+    write_file("live", whole[..size])
+
+    reached = min(count * 1000, length)
+    ranges = random_ranges(edit rng, 3, reached, longest: reached) + [(reached - 1, reached)]
+    words = ranges.map(((start, end)) => "{Clip { start, end }}").join(" ")
+    for source in ["plain", "live"] {
+      _ = output_of("cut {source} {words} --languages {languages} -o from_{source}")
+    }
+
+    expect bytes_of("from_live") == bytes_of("from_plain")
+    expect run_command("cut live {Clip { start: 0, end: reached + 1 }} -o clip").exit_code == 1
+  })
+}
+
+test "a cut beyond a live match says whether more is to come" with scenarios {
+  with_tool(() => {
+    write_file("clip", "old")
+    _ = output_of("generate -o match --live --length 6 --until 3")
+    expect run_command("cut match 1-3 2-5 1-4 -o clip")
+      == refusal("0:00:02.000-0:00:05.000 isn't recorded yet: the match has reached 0:00:03.000")
+    expect run_command("cut match 2-5 -o clip --languages fr")
+      == refusal("there's no commentary in fr, only in en, hi, ta")
+
+    _ = output_of("generate -o match --live --length 6")
+    expect run_command("cut match 5-6.001 -o clip")
+      == refusal("0:00:05.000-0:00:06.001 runs past the end, at 0:00:06.000")
+    expect bytes_of("clip") == "old".bytes
+  })
+}
+
+test "damage to a live match's last second stops even a cut of its first" with scenarios {
+  with_tool(() => {
+    _ = output_of("generate -o match --live --length 6 --until 3")
+    var damaged = bytes_of("match")
+    damaged[after_seconds(damaged, 2).size + each(5, 25)] ^= 1
+    write_file("match", damaged)
+    refused = refusal("can't read the input: its tables don't match their checksum")
+    expect run_command("cut match 0-1 -o clip") == refused and run_command("info match") == refused
+  })
+}
+
+// Runs a cut once for each of its file operations, with `match` set to `start`, and calls `change`
+// just before that operation. `check` gets the cut's result.
+fn change_during_cut(command: Str, start: [u8], change: concurrent fn(), check: fn(CommandResult)) {
+  for operation in 1..=150 {
+    write_file("match", start)
+    write_file("clip", "old")
+    (result, changed) =
+      sim.pause_at_file_operation(operation, 1m, () => run_command(command), _ => change())
+    if changed is none { return }
+    check(result)
+  }
+
+  panic("the command has more file operations than were tried")
+}
+
+// Adds to `match`, or overwrites it, without making a new file.
+fn write_in_place(at: Int, bytes: [u8]) {
+  main_host().edit_disk(disk => {
+    edit contents = disk.files.get("match") else panic("there's no match")
+    contents.truncate(at)
+    contents.extend(bytes)
+  })
+}
+
+test "a live match may grow at any point of a cut" with scenarios {
+  with_match(() => {
+    _ = output_of("cut match 0.5-2 -o expected")
+    _ = output_of("generate -o whole --live --length 6")
+    whole = bytes_of("whole")
+    size = after_seconds(whole, 2).size + each(0, 10, 30, 1000)
+    change_during_cut(
+      "cut match 0.5-2 -o clip",
+      whole[..size],
+      () => write_in_place(size, whole[size..]),
+      result => {
+        expect result == CommandResult {} and bytes_of("clip") == bytes_of("expected")
+      },
+    )
+  })
+}
+
+test "a live match that's overwritten during a cut never gives a mixed highlight" with scenarios {
+  other = each("--live --seed 2", "--live --languages hi,en,ta", "")
+  with_tool(() => {
+    _ = output_of("generate -o first --live --length 6 --until 3")
+    _ = output_of("generate -o other --length 7 {other}")
+    for source in ["first", "other"] { _ = output_of("cut {source} 0.5-3 -o from_{source}") }
+
+    var refusals = 0
+    change_during_cut(
+      "cut match 0.5-3 -o clip",
+      bytes_of("first"),
+      () => write_in_place(0, bytes_of("other")),
+      result => {
+        if result.exit_code == 0 {
+          expect bytes_of("clip") == bytes_of("from_first")
+            or bytes_of("clip") == bytes_of("from_other")
+        } else {
+          expect result.exit_code == 1 and bytes_of("clip") == "old".bytes
+          refusals += 1
+        }
+      },
+    )
+
+    expect refusals > 0
+  })
+}
+
+test "whatever fails, a live match's highlight is written whole or not at all" with scenarios {
+  with_tool(() => {
+    _ = output_of("generate -o match --live --length 6 --until 2")
+    check_all_or_nothing("cut match 1-1.1 -o clip")
+  })
+}
