@@ -16,6 +16,8 @@ import ./runs { TooLarge }
 import ./seconds { second_ms }
 import ./summary
 
+const poll_interval = 50ms  // How often a cut that's waiting looks for more seconds.
+
 // The user asked for something that makes no sense, whatever the match holds.
 data BadRequest { message: Text }
 
@@ -141,12 +143,13 @@ fn cut(path: Path, ranges: [Text], options: Cut) {
     fail BadRequest { message: "--out is the file that's being cut" }
   }
 
+  // A wait comes inside the save, so that an --out which can't be written is reported before it.
   // If the source is overwritten meanwhile, its tables may not match its bytes, so nothing is
   // saved. A live match may grow, so its Source looks out for that in a way of its own.
   file = io.open(path)
   save(out, add => {
     if live.is_live(file) {
-      write_cut(read_as_far_as(file, wanted, options).into_source(), wanted, options, add)
+      write_cut(wait_for_ranges(file, path, wanted, options).into_source(), wanted, options, add)
     } else {
       file.fail_if_changed(() => write_cut(Source.read(file), wanted, options, add))
     }
@@ -159,17 +162,26 @@ fn write_cut(source: Source, wanted: [Clip], options: Cut, add: fn([u8]) fails i
   _ = container.write_highlight(source, planned, add)
 }
 
-// Reads a live match, and fails if all that's wrong with the cut is that it comes too soon.
-fn read_as_far_as(file: io.File, wanted: [Clip], options: Cut) -> live.Reader {
-  reader = live.Reader.open(file)
+// Follows a live match until more play couldn't help the cut, or fails once --wait has run out.
+fn wait_for_ranges(file: io.File, path: Path, wanted: [Clip], options: Cut) -> live.Reader {
+  deadline = Clock.monotonic() + Duration.from_ms(options.wait.ms)
+  var reader = live.Reader.open(file)
   present = reader.joined.languages()
   if options.languages is some(asked) and not asked.codes.all(code => present.has(code)) {
     return reader
   }
 
-  if not reader.is_finished
+  while not reader.is_finished
       and wanted.first_where(clip => clip.end > reader.joined.length) is some(late) {
-    fail Refusal.not_recorded_yet(late, reader.joined.length)
+    time_left = deadline - Clock.monotonic()
+    if time_left <= 0s { fail Refusal.not_recorded_yet(late, reader.joined.length) }
+
+    // A new recording replaces the file by name, and the one that's open may never grow again.
+    named = io.stat(path) else fail file.error(:missing)
+    if not named.is_same_file(file.stat()) { fail file.error(:changed) }
+
+    if tasks.sleep(min(poll_interval, time_left)) is not :woke { fail file.error(:canceled) }
+    reader.catch_up()
   }
 
   reader

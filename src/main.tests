@@ -592,3 +592,118 @@ test "whatever fails, a live match's highlight is written whole or not at all" w
     check_all_or_nothing("cut match 1-1.1 -o clip")
   })
 }
+
+// Runs the scene 1.5 s into the recording of `match`, which is the live form of `plain`.
+fn while_recording(scene: fn()) {
+  with_tool(() => {
+    _ = output_of("generate -o plain --length 5.5")
+    write_file("clip", "old")
+    recorder = scenarios.start_command("generate -o match --length 5.5 --live --speed 1")
+    scenarios.wait(1500ms)
+    scene()
+    expect recorder.wait_for_exit(1m) == 0
+  })
+}
+
+test "several cuts wait at once, and each begins when its ranges are recorded" with scenarios {
+  cases = [("0-1", 100ms), ("1-2", 500ms), ("2-3.001 0-1", 2s), ("5-5.5", 1500ms)]
+  while_recording(() => {
+    cuts = List.filled_by(cases.size, i => {
+      scenarios.start_command("cut match {cases[i].0} --wait 1:00 -o clip{i}")
+    })
+
+    for i, (_, pause) in cases {
+      expect cuts[i].exit_code() is none
+      scenarios.wait(pause)
+      expect cuts[i].exit_code() == 0
+    }
+
+    for i, (ranges, _) in cases {
+      _ = output_of("cut plain {ranges} -o expected")
+      expect bytes_of("clip{i}") == bytes_of("expected")
+    }
+  })
+}
+
+// Runs a command that has to be refused after about so long, and to leave `clip` as it was.
+fn expect_refusal_after(time: Duration, command: Str, message: Str) {
+  began = Clock.monotonic()
+  expect run_command(command) == refusal(message)
+  expect time <= Clock.monotonic() - began < time + 200ms
+  expect bytes_of("clip") == "old".bytes
+  expect all_files().keys().sorted() == ["clip", "match", "plain"]
+}
+
+test "a wait that runs out names the first range that's still not recorded" with scenarios {
+  while_recording(
+    () => expect_refusal_after(
+      2s,
+      "cut match 1-2 3-5 3-4 --wait 2 -o clip",
+      "0:00:03.000-0:00:05.000 isn't recorded yet: the match has reached 0:00:03.000",
+    )
+  )
+}
+
+test "a wait ends when the match finishes without its ranges" with scenarios {
+  past = "0:00:05.000-0:00:05.501 runs past the end, at 0:00:05.500"
+  while_recording(() => {
+    expect_refusal_after(3950ms, "cut match 5-5.501 --wait 1:00 -o clip", past)
+    expect_refusal_after(0s, "cut {each("match", "plain")} 5-5.501 --wait 1:00 -o clip", past)
+  })
+}
+
+test "no other failure waits" with scenarios {
+  (arguments, message) = each(
+    ("absent 4-5 -o clip", "\"absent\": no such file or folder"),
+    ("match 4-5 -o absent/clip", "\"absent/clip\": no such file or folder"),
+    ("match 4-5 -o clip --languages en,fr", "there's no commentary in fr, only in en, hi, ta"),
+    ("match -o clip", "there are no ranges to cut"),
+  )
+
+  while_recording(() => {
+    expect_refusal_after(0s, "cut {arguments} --wait 1:00", message)
+    expect run_command("cut match 4-5 -o clip --wait soon").exit_code == 2
+  })
+}
+
+test "a signal ends a wait at once, and leaves the files as they were" with scenarios {
+  signal: unix.SignalKind = each(:int, :term, :hup)
+  while_recording(() => {
+    process = scenarios.start_command("cut match 4-5 --wait 1:00 -o clip")
+    scenarios.wait(1010ms)
+    process.signal(signal)
+    expect process.wait_for_exit(10ms) == 128 + signal.number
+    expect bytes_of("clip") == "old".bytes
+    expect all_files().keys().sorted() == ["clip", "match", "plain"]
+  })
+}
+
+type Mishap = overwritten | tail_overwritten | shortened | replaced | removed | damaged
+
+test "a wait ends at once if anything but its own seconds comes to the file" with scenarios {
+  mishap = each(Mishap.all)
+  with_tool(() => {
+    _ = output_of("generate -o other --length 6 --live --seed 2")
+    _ = output_of("generate -o match --length 6 --live --until 2")
+    before = bytes_of("match")
+    write_file("clip", "old")
+    process = scenarios.start_command("cut match 1-4 --wait 1:00 -o clip")
+    scenarios.wait(1s)
+    match mishap {
+      :overwritten => write_in_place(0, bytes_of("other"))
+      :tail_overwritten => write_in_place(1000, bytes_of("other")[1000..])
+      :shortened => write_in_place(before.size - 1, [])
+      :replaced => _ = output_of("generate -o match --length 6 --live --seed 2")
+      :removed => main_host().run_function(() => io.remove("match"))
+      :damaged => write_in_place(before.size, after_seconds(bytes_of("other"), 4)[before.size..])
+    }
+
+    expect process.wait_for_exit(100ms) == 1 and bytes_of("clip") == "old".bytes
+    expect process.stderr()
+      == refusal(match mishap {
+        :removed => "\"match\": no such file or folder"
+        :damaged => "can't read the input: its tables don't match their checksum"
+        else => "\"match\": it has changed since it was read"
+      }).stderr
+  })
+}

@@ -34,13 +34,14 @@ pub Generate is cli.Cli {
 }
 
 pub data Cut {
-  out: cli.File,           // where to write the highlight
-  clips: cli.FileOrDash?,  // more ranges, one on each line
-  languages: Languages?,   // the commentaries to keep, such as en,hi (all by default)
+  out: cli.File,                // where to write the highlight
+  clips: cli.FileOrDash?,       // more ranges, one on each line
+  languages: Languages?,        // the commentaries to keep, such as en,hi (all by default)
+  wait: Wait = Wait { ms: 0 },  // how long to wait for a live match to reach the ranges
 }
 
 pub Cut is cli.Cli {
-  out as "-o --out", clips as "--clips FILE", languages as "--languages LIST"
+  out as "-o --out", clips as "--clips FILE", languages as "--languages LIST", wait as "--wait TIME"
 }
 
 pub data Length { ms: Positive }
@@ -53,6 +54,18 @@ pub Length is FromText {
   misfit = "must be a time above 0, such as 90 or 1:30:00, that the container can hold"
 
   fn read(text: Str) -> Length? { Length { ms: try Positive.of(try clips.parse_time(text)) } }
+}
+
+pub data Wait { ms: clips.Millis }
+
+pub Wait is Shown {
+  fn text(self) -> Text { clips.format_time(@ms) }
+}
+
+pub Wait is FromText {
+  misfit = "must be a time, such as 30 or 1:30"
+
+  fn read(text: Str) -> Wait? { Wait { ms: try clips.parse_time(text) } }
 }
 
 pub data Languages { codes: List<Language> }
