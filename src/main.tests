@@ -707,3 +707,80 @@ test "a wait ends at once if anything but its own seconds comes to the file" wit
       }).stderr
   })
 }
+
+test "an unfinished match is described and cut as far as it goes" with scenarios {
+  with_tool(() => {
+    wickets = output_of("generate --live --until 1:40 -o match.crk")
+    expect wickets.lines() == [
+      "0:00:10.783-0:00:30.783  # wicket 1, bowled",
+      "0:01:17.701-0:01:37.701  # wicket 2, caught",
+    ]
+
+    recorded = output_of("info match.crk")
+    expect recorded.lines() == [
+      "plays for 0:01:40.000, still recording",
+      "",
+      "track     rate  samples  keyframes  chunks   bytes",
+      "picture  90000     2485         62     100  490927",
+      "en       48000     4688       4688     100  180806",
+      "hi       44100     4307       4307     100  162934",
+      "ta       32000     2778       2778     100   81013",
+      "",
+      "edit  plays at                 hidden lead-in",
+      "   1  0:00:00.000-0:01:40.000            0 ms",
+    ]
+
+    expect output_of("cut match.crk 1:17.701-1:40 10.783-30.783 --languages ta,en -o two.crk") == ""
+
+    expect run_command("cut match.crk 1:30-1:40.001 --wait 0.3 -o two.crk")
+      == refusal("0:01:30.000-0:01:40.001 isn't recorded yet: the match has reached 0:01:40.000")
+
+    highlight = output_of("info two.crk")
+    expect highlight.lines() == [
+      "plays for 0:00:42.299",
+      "",
+      "track     rate  samples  keyframes  chunks   bytes",
+      "picture  90000     1100         28      45  215845",
+      "ta       32000     1177       1177      44   39858",
+      "en       48000     1984       1984      44   70194",
+      "",
+      "edit  plays at                 hidden lead-in",
+      "   1  0:00:00.000-0:00:22.299          141 ms",
+      "   2  0:00:22.299-0:00:42.299         1743 ms",
+    ]
+  })
+}
+
+test "a match that ends partway through a second is finished there" with scenarios {
+  with_tool(() => {
+    wickets =
+      output_of("generate --live --speed 100 --length 30.5 --languages ur --seed 7 -o over.crk")
+    expect wickets.lines() == [
+      "0:00:00.000-0:00:10.899  # wicket 1, run out",
+      "0:00:00.000-0:00:13.125  # wicket 2, stumped",
+      "0:00:00.000-0:00:14.525  # wicket 3, lbw",
+      "0:00:00.000-0:00:18.611  # wicket 4, caught",
+      "0:00:00.784-0:00:20.784  # wicket 5, bowled",
+      "0:00:06.281-0:00:26.281  # wicket 6, stumped",
+      "0:00:07.996-0:00:27.996  # wicket 7, caught behind",
+      "0:00:10.866-0:00:30.500  # wicket 8, caught behind",
+      "0:00:14.809-0:00:30.500  # wicket 9, stumped",
+      "0:00:16.120-0:00:30.500  # wicket 10, caught behind",
+    ]
+
+    recorded = output_of("info over.crk")
+    expect recorded.lines() == [
+      "plays for 0:00:30.500",
+      "",
+      "track     rate  samples  keyframes  chunks   bytes",
+      "picture  90000      759         18      31  147586",
+      "ur       48000     1430       1430      31   50541",
+      "",
+      "edit  plays at                 hidden lead-in",
+      "   1  0:00:00.000-0:00:30.500            0 ms",
+    ]
+
+    expect run_command("cut over.crk 20-30.501 --wait 1:00 -o late.crk")
+      == refusal("0:00:20.000-0:00:30.501 runs past the end, at 0:00:30.500")
+  })
+}
