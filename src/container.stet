@@ -162,13 +162,24 @@ fn Source.copy_data(
     }
 
     size = min(copy_block_size, end - at)
-    block = read_bytes(@file, @data_start + at, size)
-
-    // This follows every read, so even a match that's overwritten and then put back is noticed.
-    if @live_place is some(place) { place.fail_if_overwritten(@file) }
+    block = @read_data(at, size)
     emit(block, add, edit written)
     at += size
   }
+}
+
+// A live match is checked after every read, so even an overwrite that's later undone is noticed.
+fn Source.read_data(self, at: Int, size: Size) -> List<u8> fails Damage | io.Error {
+  claim never uses files except [files.read]
+  claim every contents: List<u8> {
+    if succeeds and io.holds(@file.name, contents) {
+      result == @bytes_at(range_list(at, at + size), contents)
+    }
+  }
+
+  bytes = read_bytes(@file, @data_start + at, size)
+  if @live_place is some(place) { place.fail_if_overwritten(@file) }
+  bytes
 }
 
 fn read_section(file: io.File, start: Int) -> Section fails Damage | io.Error {
