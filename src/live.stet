@@ -23,7 +23,7 @@ pub type Place {
   header: List<u8> = [],  // That of the latest block, which begins at `header_start`.
   header_start: Int = 0,
   checksum: u32,  // The next header's checksum goes on from this one.
-  pub readonly end: Int,
+  pub readonly end: Size,
 }
 
 fn Place.after_preamble(preamble: [u8]) -> Place {
@@ -102,27 +102,70 @@ pub fn Reader.open(file: io.File) -> Reader fails Damage | TooLarge | io.Error {
 
 // Reads the seconds that have become whole since the last call.
 pub fn Reader.catch_up(edit self) fails Damage | TooLarge | io.Error {
-  @place.fail_if_overwritten(@file)
-  file_size = @file.size()
-  while not @is_finished and @place.read_block(@file, file_size) is some(block) {
-    if block.kind is :tracks { fail Damage.bad_blocks }
-    second = tables.decode_second(block.index)
-    if block.kind is :play and second.length < second_ms { fail Damage.malformed_tables }
+  claim never uses files except [files.read]
 
-    samples_start = @place.end + header_size + block.index.size
-    end = samples_start + second.sample_bytes()
-    if end > file_size { return }
-
-    @joined.add(second, Total.of(samples_start) else fail TooLarge {})
-    @place.pass_block(block.header, Int(end) - @place.end)
-    @is_finished = block.kind is :last
+  // It never stops short, at damage or anywhere else: what's left is nothing or part of a second.
+  claim every contents: List<u8> {
+    if succeeds and io.holds(@file.name, contents) {
+      @place.end <= contents.size
+        and if @is_finished {
+          @place.end == contents.size
+        } else {
+          @place.stops_before_samples(contents) or @place.stops_in_samples(contents)
+        }
+    }
   }
 
-  if @is_finished and file_size > @place.end { fail Damage.bad_blocks }
+  @place.fail_if_overwritten(@file)
+  file_size = @file.size()
+  while not @is_finished {
+    invariant @file.name == old @file.name
+    invariant every contents: List<u8> {
+      if io.holds(@file.name, contents) { @place.end <= contents.size == file_size }
+    }
+
+    if not @read_second(file_size) { return }
+  }
+
+  if file_size > @place.end { fail Damage.bad_blocks }
+}
+
+// Returns false, and stays where it is, if the next second isn't whole.
+fn Reader.read_second(edit self, file_size: Size) -> Bool fails Damage | TooLarge | io.Error {
+  claim never uses files except [files.read]
+  claim @file.name == old @file.name
+  claim if succeeds and not result { identical(self, old self) }
+  claim every contents: List<u8> {
+    if succeeds and io.holds(@file.name, contents) and contents.size == file_size {
+      if result {
+        (old @place).has_sound_tables(contents) and @place.end <= contents.size
+      } else {
+        @place.stops_before_samples(contents) or @place.stops_in_samples(contents)
+      }
+    }
+  }
+
+  block = @place.read_block(@file, file_size) else return false
+  if block.kind is :tracks { fail Damage.bad_blocks }
+  second = tables.decode_second(block.index)
+  if block.kind is :play and second.length < second_ms { fail Damage.malformed_tables }
+
+  samples_start = @place.end + header_size + block.index.size
+  end = samples_start + second.sample_bytes()
+  if end > file_size { return false }
+
+  @joined.add(second, Total.of(samples_start) else fail TooLarge {})
+  @place.pass_block(block.header, Int(end) - @place.end)
+  @is_finished = block.kind is :last
+  true
 }
 
 pub fn Reader.into_source(take self) -> Source fails Damage | TooLarge {
-  Source.of_live(@file, (take @joined).into_recording(), take @place)
+  // No chunk lies beyond the whole seconds, since a recording's are all inside its data.
+  claim if succeeds { result.recording.data_size == old @place.end }
+
+  data_size = Total.of(@place.end) else fail TooLarge {}
+  Source.of_live(@file, (take @joined).into_recording(data_size), take @place)
 }
 
 // A block's header and tables, which both match their checksums.
@@ -131,6 +174,21 @@ data Block { kind: Kind, header: List<u8>, index: List<u8> }
 // Reads the block that's next in a file of this size, or returns none if the file ends before the
 // block's tables do.
 fn Place.read_block(self, file: io.File, file_size: Size) -> Block? fails Damage | io.Error {
+  claim never uses files except [files.read]
+
+  // A block is taken only if it matches both checksums, and passed over only if it's cut off.
+  claim every contents: List<u8> {
+    if succeeds and io.holds(file.name, contents) and contents.size == file_size {
+      if result is some(block) {
+        @has_sound_tables(contents)
+          and block.header == contents[@end..@end + header_size]
+          and block.index == contents[@end + header_size..@tables_end(contents)]
+      } else {
+        @stops_before_samples(contents)
+      }
+    }
+  }
+
   index_start = @end + header_size
   if index_start > file_size { return none }
 
@@ -143,4 +201,35 @@ fn Place.read_block(self, file: io.File, file_size: Size) -> Block? fails Damage
   index = container.read_bytes(file, index_start, Int(index_size))
   if header.load_be32(12) != crc.crc32(0, index) { fail Damage.bad_checksum }
   Block { kind, header, index }
+}
+
+// ## What comes after a place in a file with these contents, for the claims
+
+spec fn Place.has_sound_header(self, contents: [u8]) -> Bool {
+  @end + header_size <= contents.size
+    and contents.be32(@end + 16) == crc.crc32_of(@checksum, contents[@end..@end + 16])
+}
+
+spec fn Place.tables_end(self, contents: [u8]) -> Int {
+  @end + header_size + (contents.be64(@end + 4) else 0)
+}
+
+spec fn Place.has_sound_tables(self, contents: [u8]) -> Bool {
+  @has_sound_header(contents)
+    and @tables_end(contents) <= contents.size
+    and contents.be32(@end + 12)
+      == crc.crc32_of(0, contents[@end + header_size..@tables_end(contents)])
+}
+
+// Whether the file ends inside the next header, or inside the tables that a sound header announces.
+spec fn Place.stops_before_samples(self, contents: [u8]) -> Bool {
+  contents.size < @end + header_size
+    or (@has_sound_header(contents) and contents.size < @tables_end(contents))
+}
+
+// Whether the file ends inside the samples that the next second's sound tables announce.
+spec fn Place.stops_in_samples(self, contents: [u8]) -> Bool {
+  @has_sound_tables(contents)
+    and tables.decode_second(contents[@end + header_size..@tables_end(contents)]) returns second
+    and contents.size < @tables_end(contents) + second.sample_bytes()
 }

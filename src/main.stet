@@ -164,6 +164,14 @@ fn write_cut(source: Source, wanted: [Clip], options: Cut, add: fn([u8]) fails i
 
 // Follows a live match until more play couldn't help the cut, or fails once --wait has run out.
 fn wait_for_ranges(file: io.File, path: Path, wanted: [Clip], options: Cut) -> live.Reader {
+  // So only a finished match is ever said to end before a range does.
+  claim if succeeds {
+    result.is_finished
+      or (every clip in wanted { clip.end <= result.joined.length })
+      or (options.languages is some(asked)
+        and any code in asked.codes { not result.joined.languages().has(code) })
+  }
+
   deadline = Clock.monotonic() + Duration.from_ms(options.wait.ms)
   var reader = live.Reader.open(file)
   present = reader.joined.languages()

@@ -121,14 +121,18 @@ fn GrowingTrack.end_group(edit self, sample: Int) fails TooLarge {
   if sample > @groups.total { @groups.push(sample - @groups.total) }
 }
 
-pub fn Joined.into_recording(take self) -> Recording fails Damage | TooLarge {
+pub fn Joined.into_recording(take self, data_size: Total) -> Recording fails Damage | TooLarge {
+  claim if succeeds {
+    result.data_size == data_size and result.length() == old @length
+  }
+
   if @length == 0 { fail Damage.cut_short }
 
   var tracks = List<Track>(), edit_lengths = Runs()
   edit_lengths.push(@length)
   for index, track in take @tracks { tracks.push(track.into_track(@layout.tracks[index])) }
 
-  Recording.of(edit_lengths, tracks, @layout.section_size)
+  Recording.of(edit_lengths, tracks, data_size)
 }
 
 fn GrowingTrack.into_track(take self, take chunks: Chunks) -> Track fails TooLarge {

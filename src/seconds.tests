@@ -12,7 +12,7 @@ fn joined(recording: Recording, count: Int) -> Recording {
     offset += Int(second.sample_bytes())
   }
 
-  so_far.into_recording()
+  so_far.into_recording(offset)
 }
 
 // For each sample, its tick, its duration, its size and whether it's a keyframe.
@@ -56,7 +56,7 @@ test "a group may cross several seconds, and a second may have no sample" {
 test "a second that doesn't fit the match is refused" {
   part = Part { is_mid_group: false, samples: fixtures.six_samples() }
   var so_far = Joined([Channel { role: :picture, rate: 100 }])
-  expect (copy so_far).into_recording() fails Damage.cut_short
+  expect (copy so_far).into_recording(12) fails Damage.cut_short
   (second, damage) = each(
     (Second { length: 700, parts: [] }, Damage.bad_tracks),
     (Second { length: 700, parts: [Part { ..part, is_mid_group: true }] }, Damage.bad_counts),
