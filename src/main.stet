@@ -88,11 +88,13 @@ fn open_to_grow(path: Path) -> io.File? {
 
 // Prints the wickets whose ranges end between two times.
 fn print_wickets(wickets: [Wicket], after: Int, up_to: Int) {
-  for index, wicket in wickets {
-    if after < wicket.clip.end <= up_to {
-      io.with_stdout(add => add("{wicket.clip}  # wicket {index + 1}, {wicket.dismissal}\n"))
+  io.with_stdout(
+    add => for index, wicket in wickets {
+      if after < wicket.clip.end <= up_to {
+        add("{wicket.clip}  # wicket {index + 1}, {wicket.dismissal}\n")
+      }
     }
-  }
+  )
 }
 
 fn cut(path: Path, ranges: [Text], options: Cut) {
