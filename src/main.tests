@@ -678,7 +678,14 @@ test "a signal ends a wait at once, and leaves the files as they were" with scen
   })
 }
 
-type Mishap = overwritten | tail_overwritten | shortened | replaced | removed | damaged
+type Mishap =
+  | overwritten
+  | head_overwritten
+  | tail_overwritten
+  | shortened
+  | replaced
+  | removed
+  | damaged
 
 test "a wait ends at once if anything but its own seconds comes to the file" with scenarios {
   mishap = each(Mishap.all)
@@ -691,6 +698,7 @@ test "a wait ends at once if anything but its own seconds comes to the file" wit
     scenarios.wait(1s)
     match mishap {
       :overwritten => write_in_place(0, bytes_of("other"))
+      :head_overwritten => write_in_place(0, bytes_of("other")[..1000] + before[1000..])
       :tail_overwritten => write_in_place(1000, bytes_of("other")[1000..])
       :shortened => write_in_place(before.size - 1, [])
       :replaced => _ = output_of("generate -o match --length 6 --live --seed 2")
