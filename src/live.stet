@@ -119,7 +119,6 @@ pub fn Reader.catch_up(edit self) fails Damage | TooLarge | io.Error {
   @place.fail_if_overwritten(@file)
   file_size = @file.size()
   while not @is_finished {
-    invariant @file.name == old @file.name
     invariant every contents: List<u8> {
       if io.holds(@file.name, contents) { @place.end <= contents.size == file_size }
     }
