@@ -137,7 +137,7 @@ fn Reader.read_second(edit self, file_size: Size) -> Bool fails Damage | TooLarg
   claim every contents: List<u8> {
     if succeeds and io.holds(@file.name, contents) and contents.size == file_size {
       if result {
-        (old @place).has_sound_tables(contents) and @place.end <= contents.size
+        (old @place).has_second_up_to(@place.end, contents) and @place.end <= contents.size
       } else {
         @place.stops_before_samples(contents) or @place.stops_in_samples(contents)
       }
@@ -224,6 +224,13 @@ spec fn Place.has_sound_tables(self, contents: [u8]) -> Bool {
 spec fn Place.stops_before_samples(self, contents: [u8]) -> Bool {
   contents.size < @end + header_size
     or (@has_sound_header(contents) and contents.size < @tables_end(contents))
+}
+
+// Whether the next second's tables are sound, and announce samples that end at this offset.
+spec fn Place.has_second_up_to(self, offset: Int, contents: [u8]) -> Bool {
+  @has_sound_tables(contents)
+    and tables.decode_second(contents[@end + header_size..@tables_end(contents)]) returns second
+    and offset == @tables_end(contents) + second.sample_bytes()
 }
 
 // Whether the file ends inside the samples that the next second's sound tables announce.
