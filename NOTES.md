@@ -37,7 +37,7 @@
 - Commentary is stored from its own last keyframe, which in a generated match is any sample.
 - Bytes of the match that belong to no sample are allowed, and are never copied to a highlight.
 - A highlight's languages come in the order that they're asked for. Naming one twice is refused.
-- An option that's given twice is refused.
+- An option that's given twice is refused, apart from `--live`, which has no value to lose.
 - `--out` replaces a file that's there, unless it's the match or the `--clips` file. That includes
   `--clips - < FILE`, unless another program has already read part of that input.
 - Ctrl-C, SIGTERM or SIGHUP stops a command and removes its unfinished file, unless that's a live
