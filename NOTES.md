@@ -1,16 +1,14 @@
 # Notes
 
 ## Open questions
-- **Should a live match survive a power cut?** The owner names a signal, a kill and a full disk. The
-  recorder syncs its first second and then only when it stops, so a power cut can lose the seconds
-  between, or leave bytes that are refused as damage. Ignoring those would break rule 10.
-- **Should a wait follow a new recording under the same name?** It fails at once, since the ranges
-  were chosen for the old match, and would show something else in the new one.
+- **What should `--after` do where a live match hasn't been recorded that far?** The ticket stops a
+  clip at the match's end, but an unfinished match hasn't ended. Stopping where the recorder has got
+  to would break rules 8 and 12, so the cut is refused as not recorded yet, or waits with `--wait`.
 
 ## Rules that must always hold
 1. Every clip's stored picture begins at the last keyframe at or before the start that I asked for.
-2. I see and hear just the ranges that I asked for, in my order. The lead-in is hidden, and nothing
-   is missing from the end.
+2. I see and hear just the ranges and the extra play that I asked for, in my order. The lead-in is
+   hidden, and nothing is missing from the end.
 3. Sample bytes are copied unchanged.
 4. Picture and commentary never drift apart by more than one sample, however many clips are joined.
 5. I get the languages that I asked for, and no others.
@@ -23,6 +21,9 @@
 10. A live match with damaged tables is refused, and never passes for a shorter one.
 11. If another recording overwrites a live match during a cut or a wait, the highlight never mixes
     the two.
+12. Each clip shows its range and all the extra play that I asked for, unless the match starts or
+    ends first.
+13. `--before 0` and `--after 0` change no highlight and no refusal.
 
 ## Other rules
 - A range includes its start and leaves out its end, and can't be empty. A cut needs at least one.
@@ -30,10 +31,14 @@
   and a file whose tracks share bytes.
 - Samples have no checksums, and memory has no limit, since matches come from our own recorder.
 - Ranges may overlap or repeat. Each is stored in full, and none are merged or sorted.
+- `--before` and `--after` move the start and the end of every range, and rule 1 goes by the moved
+  start. They take a time of any length, even one that's too long for a range.
+- Whether a range is empty or runs past the end goes by how it's written, and so do the messages.
 - Ranges on the command line come before those from `--clips`.
 - A line of `--clips` may end in LF, CR LF, CR or any of Unicode's other line ends.
 - A highlight's times are those that a viewer sees, so cutting it again never shows a lead-in. A range
   that crosses a join becomes an edit for each side, and each is stored from its own keyframe.
+  Extra play crosses joins too, and stops at the highlight's own start and end.
 - Commentary is stored from its own last keyframe, which in a generated match is any sample.
 - Bytes of the match that belong to no sample are allowed, and are never copied to a highlight.
 - A highlight's languages come in the order that they're asked for. Naming one twice is refused.
@@ -59,8 +64,11 @@
 - A second that's only partly written is ignored, unless its header or its tables are all there and
   are damaged. A file with no whole second is refused as cut short, even with `--wait`.
 - Bytes after the last second of a finished match are damage.
-- `--wait` counts from when the ranges have been read. It only waits for ranges, so a missing file or
-  language, damage or an `--out` that can't be written is reported at once.
-- A wait ends with 1 as soon as the match is overwritten, replaced, moved or removed.
+- A cut of an unfinished match needs each range and all of its `--after` to be recorded. So an
+  `--after` that reaches past the match's end can only be cut once the match has finished.
+- `--wait` counts from when the ranges have been read. It only waits for ranges and their extra play,
+  so a missing file or language, damage or an `--out` that can't be written is reported at once.
+- A wait ends with 1 as soon as the match is overwritten, replaced, moved or removed. It doesn't
+  follow a new recording under the same name.
 - A live match of 30 hours is at most a tenth larger than the plain one, and ten wickets are cut from
   it in under two seconds.
