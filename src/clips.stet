@@ -5,6 +5,16 @@ pub type Millis = Int where it >= 0
 // The part of a recording from `start` up to `end`.
 pub data Clip { start: Millis, end: Millis } where start < end
 
+// How much more play to show on each side of a range.
+pub data Extra { before: Millis = 0, after: Millis = 0 }
+
+// Adds the extra play, or as much of it as a recording of this length has.
+pub fn Clip.widened(self, extra: Extra, length: Millis) -> Clip {
+  require @end <= length
+
+  Clip { start: @start - min(extra.before, @start), end: @end + min(extra.after, length - @end) }
+}
+
 pub table Mistake | message: Str {
   not_a_range     | "expected START-END, such as 12:30-12:48.5"
   not_a_time      | "a time is [[HOURS:]MINUTES:]SECONDS, with up to three decimal places"

@@ -27,6 +27,15 @@ test "a range is two times in order" {
   expect Clip.parse(each("5-5", "6-5")) fails :empty_range
 }
 
+test "extra play stops at the recording's start and end, however long it is" {
+  clip = Clip { start: 30, end: 60 }
+  expect clip.widened(Extra {}, 100) == clip
+  expect clip.widened(Extra { before: 29, after: 39 }, 100) == Clip { start: 1, end: 99 }
+
+  extra = Extra { before: each(30, 31, Int.max_value()), after: each(40, 41, Int.max_value()) }
+  expect clip.widened(extra, 100) == Clip { start: 0, end: 100 }
+}
+
 test "a list may have comments, blank lines and Windows line ends" {
   expect parse_list("\u{feff}# day one\r\n\r\n5-6  # bowled\r\n 1-2")
     == [Clip { start: 5000, end: 6000 }, Clip { start: 1000, end: 2000 }]

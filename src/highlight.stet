@@ -1,15 +1,16 @@
 // Plans a highlight: its tables, and which of the source's bytes go after them.
 import ./chunks { Layout, section_header_size }
-import ./clips { Clip, format_time }
+import ./clips { Clip, Extra, format_time }
 import ./pieces { Piece, play_all }
 import ./recording { Language, Recording, Track }
-import ./runs { Runs, TooLarge }
+import ./runs { Runs, TooLarge, Total }
 import ./spans { Span, are_copies, lay_out, origins_of }
 import ./splice { Spliced, Stored, is_splice, splice }
 
 pub data Highlight {
   recording: Recording,
   spans: List<Span>,
+  shown: ProofOnly<List<Clip>>,           // For each clip, its range with the extra play.
   pieces: ProofOnly<List<Piece>>,         // For each edit, what it shows of the source.
   stored: ProofOnly<List<List<Stored>>>,  // For each track and edit, the samples that it stores.
 }
@@ -33,8 +34,12 @@ pub fn Refusal.message(self) -> Text {
 }
 
 // The languages have to be distinct.
-pub fn plan(source: Recording, clips: [Clip], languages: [Language]) -> Highlight
-    fails Refusal | TooLarge {
+pub fn plan(
+  source: Recording,
+  clips: [Clip],
+  languages: [Language],
+  extra: Extra = Extra {},
+) -> Highlight fails Refusal | TooLarge {
   claim fails Refusal
     == (clips.is_empty()
       or (any clip in clips { clip.end > source.length() })
@@ -48,11 +53,26 @@ pub fn plan(source: Recording, clips: [Clip], languages: [Language]) -> Highligh
       and every i, language in languages { tracks[1 + i].role == :commentary(language) }
   }
 
-  // Its edits are the clips, in order.
+  // Each clip has all of its extra play and no more, unless the source starts or ends first.
   claim if succeeds {
-    play_all(result.pieces, clips, source.edit_lengths)
+    result.shown.size == clips.size and every i, clip in clips {
+      result.shown[i].start == max(clip.start - extra.before, 0)
+        and result.shown[i].end == min(clip.end + extra.after, source.length())
+    }
+  }
+
+  // No clip loses any of its own range, and without extra play it's just that range.
+  claim if succeeds {
+    (every i, clip in clips {
+      result.shown[i].start <= clip.start and clip.end <= result.shown[i].end
+    }) and (extra.before > 0 or extra.after > 0 or result.shown == clips)
+  }
+
+  // Its edits are those clips, in order.
+  claim if succeeds {
+    play_all(result.pieces, result.shown, source.edit_lengths)
       and result.recording.edit_lengths.items == result.pieces.map(piece => Int(piece.length))
-      and result.recording.length() == clips.sum(clip => clip.end - clip.start)
+      and result.recording.length() == result.shown.sum(clip => clip.end - clip.start)
   }
 
   // The spans are inside the source's data section, and just fill the highlight's.
@@ -72,7 +92,8 @@ pub fn plan(source: Recording, clips: [Clip], languages: [Language]) -> Highligh
   }
 
   chosen = choose_tracks(source, languages)
-  all_pieces = find_pieces(source, clips)
+  shown = widen_all(clips, extra, source.length())
+  all_pieces = pieces.split_all(shown, source.edit_lengths)
   edit_lengths = lengths_of(all_pieces)
   spliced = chosen.map(index => splice(source.tracks[index], all_pieces))
   (layout, spans) = lay_out(source, chosen, spliced, all_pieces)
@@ -82,7 +103,13 @@ pub fn plan(source: Recording, clips: [Clip], languages: [Language]) -> Highligh
     panic("a sound source gives a sound highlight, but {damage.message}")
   }
 
-  Highlight { recording, spans, pieces: proof_only(all_pieces), stored: proof_only(stored) }
+  Highlight {
+    recording,
+    spans,
+    shown: proof_only(shown),
+    pieces: proof_only(all_pieces),
+    stored: proof_only(stored),
+  }
 }
 
 spec fn has_language(source: Recording, language: Language) -> Bool {
@@ -126,13 +153,12 @@ fn choose_tracks(source: Recording, languages: [Language]) -> List<Int> fails Re
   chosen
 }
 
-fn find_pieces(source: Recording, clips: [Clip]) -> List<Piece> fails Refusal {
+// A clip is judged as it was written, before it has its extra play.
+fn widen_all(clips: [Clip], extra: Extra, length: Total) -> List<Clip> fails Refusal {
   if clips.is_empty() { fail :no_clips }
-  if clips.first_where(clip => clip.end > source.length()) is some(late) {
-    fail :past_the_end(late, source.length())
-  }
+  if clips.first_where(clip => clip.end > length) is some(late) { fail :past_the_end(late, length) }
 
-  pieces.split_all(clips, source.edit_lengths)
+  clips.map(clip => clip.widened(extra, length))
 }
 
 fn lengths_of(all_pieces: [Piece]) -> Runs fails TooLarge {

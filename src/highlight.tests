@@ -48,6 +48,29 @@ test "what the source doesn't have is refused" {
   expect plan(silent(), [whole], ["en"]) fails Refusal.missing_language("en", [])
 }
 
+test "clips that extra play makes touch or overlap stay separate, in their order" {
+  written = [
+    Clip { start: 600, end: 690 },
+    Clip { start: 10, end: 50 },
+    Clip { start: 100, end: 590 },
+  ]
+  by_hand = [
+    Clip { start: 580, end: 700 },
+    Clip { start: 0, end: 80 },
+    Clip { start: 80, end: 620 },
+  ]
+  highlight = plan(silent(), written, [], Extra { before: 20, after: 30 })
+  expect highlight.recording.edit_lengths.runs == table_of([120, 80, 540]).runs
+  expect highlight.spans == plan(silent(), by_hand, []).spans
+}
+
+test "a clip that runs past the end is refused without its extra play" {
+  expect plan(silent(), [Clip { start: 600, end: 701 }], [], Extra {
+    before: 5,
+    after: 5,
+  }) fails Refusal.past_the_end(Clip { start: 600, end: 701 }, 700)
+}
+
 // The checksum hides most damage from the checks behind it, so this test mends it.
 test "tables that are wrong in one byte are refused, or else cut without a panic" {
   sound = tables.encode(two_track_recording())

@@ -112,13 +112,13 @@ fn cut(path: Path, ranges: [Text], options: Cut) {
   claim container.write_highlight.calls.size <= 1
   claim if succeeds { container.write_highlight returned _ }
   claim before container.write_highlight(source, written, _) {
-    any highlight.plan(from, _, _) returned planned {
+    any highlight.plan(from, _, _, _) returned planned {
       identical(from, source.recording) and identical(planned, written)
     }
   }
 
   // The plan begins with the ranges of the command line, in their order.
-  claim before highlight.plan(_, planned_clips, _) {
+  claim before highlight.plan(_, planned_clips, _, _) {
     ranges.size <= planned_clips.size
       and (options.clips is not none or ranges.size == planned_clips.size)
       and every i, range in ranges {
@@ -127,14 +127,14 @@ fn cut(path: Path, ranges: [Text], options: Cut) {
   }
 
   // The rest of the plan is the ranges of --clips, in their order.
-  claim before highlight.plan(_, planned_clips, _) {
+  claim before highlight.plan(_, planned_clips, _, _) {
     if options.clips is not none {
       any clips.parse_list(_) returned listed { planned_clips[ranges.size..] == listed }
     }
   }
 
   // The plan is for the languages that were asked for, or else for all of them.
-  claim before highlight.plan(from, _, languages) {
+  claim before highlight.plan(from, _, languages, _) {
     languages == if options.languages is some(asked) { asked.codes } else { from.languages() }
   }
 
