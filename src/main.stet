@@ -5,7 +5,7 @@ import random
 import sockets
 import system
 import tasks
-import ./clips { Clip }
+import ./clips { Clip, Extra }
 import ./container { Source }
 import ./generator { ByteSupply, Wicket }
 import ./highlight { Refusal }
@@ -138,6 +138,11 @@ fn cut(path: Path, ranges: [Text], options: Cut) {
     languages == if options.languages is some(asked) { asked.codes } else { from.languages() }
   }
 
+  // The plan has the extra play that was asked for, each on its own side.
+  claim before highlight.plan(_, _, _, extra) {
+    extra.before == options.before.ms and extra.after == options.after.ms
+  }
+
   out = options.out.path()
   var wanted = ranges.map(range => parse_range(range))
   if options.clips is some(list) { wanted += read_ranges(list.path(), out) }
@@ -160,16 +165,17 @@ fn cut(path: Path, ranges: [Text], options: Cut) {
 
 fn write_cut(source: Source, wanted: [Clip], options: Cut, add: fn([u8]) fails io.Error) {
   languages = options.languages?.codes else source.recording.languages()
-  planned = highlight.plan(source.recording, wanted, languages)
+  extra = Extra { before: options.before.ms, after: options.after.ms }
+  planned = highlight.plan(source.recording, wanted, languages, extra)
   _ = container.write_highlight(source, planned, add)
 }
 
 // Follows a live match until more play couldn't help the cut, or fails once --wait has run out.
 fn wait_for_ranges(file: io.File, path: Path, wanted: [Clip], options: Cut) -> live.Reader {
-  // So only a finished match is ever said to end before a range does.
+  // So only a finished match is ever said to end before a range does, or cuts its extra play short.
   claim if succeeds {
     result.is_finished
-      or (every clip in wanted { clip.end <= result.joined.length })
+      or (every clip in wanted { clip.end + options.after.ms <= result.joined.length })
       or (options.languages is some(asked)
         and any code in asked.codes { not result.joined.languages().has(code) })
   }
@@ -182,9 +188,14 @@ fn wait_for_ranges(file: io.File, path: Path, wanted: [Clip], options: Cut) -> l
   }
 
   while not reader.is_finished
-      and wanted.first_where(clip => clip.end > reader.joined.length) is some(late) {
+      and wanted.first_where(clip => options.after.ms > reader.joined.length - clip.end)
+        is some(late) {
     time_left = deadline - Clock.monotonic()
-    if time_left <= 0s { fail Refusal.not_recorded_yet(late, reader.joined.length) }
+    if time_left <= 0s {
+      reached = reader.joined.length
+      if late.end > reached { fail Refusal.not_recorded_yet(late, reached) }
+      fail Refusal.extra_not_recorded_yet(late, reached)
+    }
 
     // A new recording replaces the file by name, and the one that's open may never grow again.
     named = io.stat(path) else fail file.error(:missing)

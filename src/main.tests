@@ -792,3 +792,124 @@ test "a match that ends partway through a second is finished there" with scenari
       == refusal("0:00:20.000-0:00:30.501 runs past the end, at 0:00:30.500")
   })
 }
+
+// ## Extra play
+
+test "extra play gives the very highlight that the longer ranges give" with scenarios {
+  (arguments, by_hand) = each(
+    ("2-3 --before 0.5 --after 0.25", "1.5-3.25"),
+    ("2-3 --before 1", "1-3"),
+    ("2-3 --after 1", "2-4"),
+    ("2-3 0-6 --before 0 --after 0", "2-3 0-6"),
+    ("5-6 0-1 --before 2 --after 3", "3-6 0-4"),
+    ("3-4 1-2 1-2 --before 0.5 --after 0.5", "2.5-4.5 0.5-2.5 0.5-2.5"),
+    ("2-3 --before 9223372036854775.807 --after 9223372036854775.807", "0-6"),
+  )
+
+  with_match(() => {
+    _ = output_of("cut match {arguments} -o clip")
+    _ = output_of("cut match {by_hand} -o expected")
+    expect bytes_of("clip") == bytes_of("expected")
+  })
+}
+
+// Cuts with extra play, and has the plain player check every millisecond of the result. The ranges
+// that it expects grow a millisecond at a time, for as long as the source has more.
+fn widen_and_play(edit rng: random.Rng, source: Str, out: Str, length: Int) -> Int {
+  ranges = random_ranges(edit rng, rng.between(1, 3), length, longest: 30)
+  before = rng.below(40)
+  after = rng.below(40)
+  words = ranges.map(((start, end)) => "{Clip { start, end }}").join(" ")
+  extra = "--before {clips.format_time(before)} --after {clips.format_time(after)}"
+  _ = output_of("cut {source} {words} {extra} -o {out}")
+
+  var shown = copy ranges
+  for edit range in shown {
+    for _ in 0..before {
+      if range.0 > 0 { range.0 -= 1 }
+    }
+
+    for _ in 0..after {
+      if range.1 < length { range.1 += 1 }
+    }
+  }
+
+  player.expect_highlight(bytes_of(out), bytes_of(source), shown, ["en", "hi"])
+  shown.sum(((start, end)) => end - start)
+}
+
+test "extra play is what a viewer sees beside the range, even across a join" (seed: Int)
+    with scenarios {
+  var rng = random.new(seed)
+  length = rng.between(1, 150)
+  source = fixtures.odd_file(edit rng, length)
+  with_tool(() => {
+    write_file("match", source)
+    joined = widen_and_play(edit rng, "match", "clip", length)
+    _ = widen_and_play(edit rng, "clip", "again", joined)
+  })
+}
+
+test "a wrong or repeated --before or --after is refused by name" with scenarios {
+  option = each("--before", "--after")
+  with_match(() => {
+    for value in ["soon", "-1", "1:60", "0.0001", "1 {option} 2", "0 {option} 0", ""] {
+      result = run_command("cut match 1-2 -o clip {option} {value}")
+      expect result.exit_code == 2 and result.stderr.lines()[0].contains(option)
+      expect read_file_bytes("clip") is none
+    }
+  })
+}
+
+test "where a live match has got to is never taken for its end" with scenarios {
+  with_match(() => {
+    _ = output_of("generate -o live --live --length 6 --until 3")
+    _ = output_of("cut live 1-2 --before 5 --after 1 -o clip")
+    _ = output_of("cut match 0-3 -o expected")
+
+    yet = "isn't recorded yet: the match has reached 0:00:03.000"
+    expect run_command("cut live 1-2 --after {each("1.001", "9223372036854775.807")} -o clip")
+      == refusal("the play after 0:00:01.000-0:00:02.000 {yet}")
+    expect run_command("cut live 0-1 2-3 --after 0.001 -o clip")
+      == refusal("the play after 0:00:02.000-0:00:03.000 {yet}")
+    expect run_command("cut live 2-3.001 --before 1 --after 1 -o clip")
+      == refusal("0:00:02.000-0:00:03.001 {yet}")
+    expect bytes_of("clip") == bytes_of("expected")
+  })
+}
+
+test "cuts wait for their extra play, or for the match to finish without it" with scenarios {
+  cases = [("1", 500ms), ("1.001", 1s), ("3", 1s), ("100:00:00", 1500ms)]
+  while_recording(() => {
+    cuts = List.filled_by(cases.size, i => {
+      scenarios.start_command("cut match 0.5-1 --after {cases[i].0} --wait 1:00 -o clip{i}")
+    })
+
+    scenarios.wait(100ms)
+    for i, (_, pause) in cases {
+      expect cuts[i].exit_code() is none
+      scenarios.wait(pause)
+      expect cuts[i].exit_code() == 0
+    }
+
+    for i, (after, _) in cases {
+      _ = output_of("cut plain 0.5-1 --after {after} -o expected")
+      expect bytes_of("clip{i}") == bytes_of("expected")
+    }
+  })
+}
+
+test "a wait for extra play may run out, or end with a range past the end" with scenarios {
+  (time, arguments, message) = each(
+    (
+      2s,
+      "0-1 --wait 2",
+      "the play after 0:00:00.000-0:00:01.000 isn't recorded yet: the match has reached 0:00:03.000",
+    ),
+    (3950ms, "5-5.501 --wait 1:00", "0:00:05.000-0:00:05.501 runs past the end, at 0:00:05.500"),
+  )
+
+  while_recording(
+    () => expect_refusal_after(time, "cut match {arguments} --after 3 -o clip", message)
+  )
+}

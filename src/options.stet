@@ -34,14 +34,21 @@ pub Generate is cli.Cli {
 }
 
 pub data Cut {
-  out: cli.File,                // where to write the highlight
-  clips: cli.FileOrDash?,       // more ranges, one on each line
-  languages: Languages?,        // the commentaries to keep, such as en,hi (all by default)
-  wait: Wait = Wait { ms: 0 },  // how long to wait for a live match to reach the ranges
+  out: cli.File,                      // where to write the highlight
+  clips: cli.FileOrDash?,             // more ranges, one on each line
+  languages: Languages?,              // the commentaries to keep, such as en,hi (all by default)
+  wait: Wait = Wait { ms: 0 },        // how long to wait for a live match to reach the ranges
+  before: Margin = Margin { ms: 0 },  // how much more play to show before each range
+  after: Margin = Margin { ms: 0 },   // how much more play to show after each range
 }
 
 pub Cut is cli.Cli {
-  out as "-o --out", clips as "--clips FILE", languages as "--languages LIST", wait as "--wait TIME"
+  out as "-o --out",
+  clips as "--clips FILE",
+  languages as "--languages LIST",
+  wait as "--wait TIME",
+  before as "--before TIME",
+  after as "--after TIME"
 }
 
 pub data Length { ms: Positive }
@@ -66,6 +73,18 @@ pub Wait is FromText {
   misfit = "must be a time, such as 30 or 1:30"
 
   fn read(text: Str) -> Wait? { Wait { ms: try clips.parse_time(text) } }
+}
+
+pub data Margin { ms: clips.Millis }
+
+pub Margin is Shown {
+  fn text(self) -> Text { clips.format_time(@ms) }
+}
+
+pub Margin is FromText {
+  misfit = "must be a time, such as 5 or 2.5"
+
+  fn read(text: Str) -> Margin? { Margin { ms: try clips.parse_time(text) } }
 }
 
 pub data Languages { codes: List<Language> }
