@@ -1,5 +1,7 @@
 // Times and time ranges, as people write them.
 
+const digits = ascii_set("0123456789")
+
 pub type Millis = Int where it >= 0
 
 // The part of a recording from `start` up to `end`.
@@ -71,6 +73,15 @@ pub fn parse_time(text: Str) -> Millis? {
   if not (1 <= decimals.size <= 3) { return none }
   millis = try decimals.pad_end(3, '0').parse_digits(10)
   Millis.of(try Int.of(i128(seconds) * 1000 + millis))
+}
+
+// Like `parse_time`, but a time that's too large for a number is read as the largest, which is
+// already longer than any match. Only the first field can make it so large.
+pub fn parse_time_of_any_length(text: Str) -> Millis? {
+  if parse_time(text) is some(time) { return time }
+  first_field_end = text.bytes.skip(0, digits)
+  if first_field_end == 0 or parse_time("0{text[first_field_end..]}") is none { return none }
+  Int.max_value()
 }
 
 pub fn format_time(time: Millis) -> Text {

@@ -15,6 +15,14 @@ test "a time that's too large for a number is refused" {
   expect parse_time(each("9223372036854775.808", "9223372036854775807:00:00")) is none
 }
 
+test "a time of any length may be too large for a number, but has to be a time" {
+  huge = each("9223372036854776", "9".repeat(50))
+  expect parse_time_of_any_length(huge + each("", ".5", ":59", ":00:00.001")) == Int.max_value()
+  expect parse_time_of_any_length(huge + each("s", "é", ".", ".1234", ":60", ":00:00:00")) is none
+  expect parse_time_of_any_length(each("", ".5", ":05", "-{huge}", "1:{huge}")) is none
+  expect parse_time_of_any_length("{"0".repeat(50)}1:35.5") == 95_500
+}
+
 test "a time reads back as it was written" (time: Millis) {
   expect parse_time(format_time(time)) == time
 }

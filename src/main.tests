@@ -804,6 +804,7 @@ test "extra play gives the very highlight that the longer ranges give" with scen
     ("5-6 0-1 --before 2 --after 3", "3-6 0-4"),
     ("3-4 1-2 1-2 --before 0.5 --after 0.5", "2.5-4.5 0.5-2.5 0.5-2.5"),
     ("2-3 --before 9223372036854775.807 --after 9223372036854775.807", "0-6"),
+    ("2-3 --before 9223372036854775.808 --after 99999999999999999999:00:00", "0-6"),
   )
 
   with_match(() => {

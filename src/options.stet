@@ -84,7 +84,7 @@ pub Margin is Shown {
 pub Margin is FromText {
   misfit = "must be a time, such as 5 or 2.5"
 
-  fn read(text: Str) -> Margin? { Margin { ms: try clips.parse_time(text) } }
+  fn read(text: Str) -> Margin? { Margin { ms: try clips.parse_time_of_any_length(text) } }
 }
 
 pub data Languages { codes: List<Language> }
