@@ -914,3 +914,70 @@ test "a wait for extra play may run out, or end with a range past the end" with 
     () => expect_refusal_after(time, "cut match {arguments} --after 3 -o clip", message)
   )
 }
+
+test "wickets are cut with extra play, and then cut again with more" with scenarios {
+  with_tool(() => {
+    wickets = output_of("generate --length 2:00 --seed 3 -o match.crk")
+    expect wickets.lines() == [
+      "0:00:00.000-0:00:16.363  # wicket 1, caught behind",
+      "0:00:09.699-0:00:29.699  # wicket 2, stumped",
+      "0:00:16.896-0:00:36.896  # wicket 3, caught",
+      "0:00:31.242-0:00:51.242  # wicket 4, caught",
+      "0:00:43.853-0:01:03.853  # wicket 5, stumped",
+      "0:00:51.328-0:01:11.328  # wicket 6, caught behind",
+      "0:01:02.084-0:01:22.084  # wicket 7, caught behind",
+      "0:01:20.071-0:01:40.071  # wicket 8, caught",
+      "0:01:35.585-0:01:55.585  # wicket 9, caught",
+      "0:01:45.818-0:02:00.000  # wicket 10, lbw",
+    ]
+
+    expect run_command(
+      "cut match.crk 1:00-1:20 --clips - --before 5 --after 2.5 -o wide.crk",
+      input: "3-10  # first ball\n1:25-1:30\n1:50-1:59  # last man out\n",
+    ) == CommandResult {}
+
+    wide = output_of("info wide.crk")
+    expect wide.lines() == [
+      "plays for 0:01:07.500",
+      "",
+      "track     rate  samples  keyframes  chunks   bytes",
+      "picture  90000     1781         42      74  349578",
+      "en       48000     3166       3166      71  122048",
+      "hi       44100     2910       2910      72  109618",
+      "ta       32000     1879       1879      72   64294",
+      "",
+      "edit  plays at                 hidden lead-in",
+      "   1  0:00:00.000-0:00:27.500         1680 ms",
+      "   2  0:00:27.500-0:00:40.000            0 ms",
+      "   3  0:00:40.000-0:00:52.500          920 ms",
+      "   4  0:00:52.500-0:01:07.500         1200 ms",
+    ]
+
+    expect output_of(
+      "cut wide.crk 28-30 --before 0.501 --after 100:00:00 --languages hi -o again.crk"
+    ) == ""
+
+    again = output_of("info again.crk")
+    expect again.lines() == [
+      "plays for 0:00:40.001",
+      "",
+      "track     rate  samples  keyframes  chunks   bytes",
+      "picture  90000     1073         25      46  210597",
+      "hi       44100     1726       1726      44   67765",
+      "",
+      "edit  plays at                 hidden lead-in",
+      "   1  0:00:00.000-0:00:00.001          779 ms",
+      "   2  0:00:00.001-0:00:12.501            0 ms",
+      "   3  0:00:12.501-0:00:25.001          920 ms",
+      "   4  0:00:25.001-0:00:40.001         1200 ms",
+    ]
+
+    expect run_command("cut match.crk 1:50-2:00.001 --before 5 --after 5 -o late.crk")
+      == refusal("0:01:50.000-0:02:00.001 runs past the end, at 0:02:00.000")
+    expect run_command("cut match.crk 30-30 --before 5 --after 5 -o empty.crk")
+      == refusal("\"30-30\" isn't a range: it has to end after it starts", exit_code: 2)
+
+    bad = run_command("cut match.crk 30-40 --after soon -o bad.crk")
+    expect bad.exit_code == 2 and bad.stdout == "" and bad.stderr.lines()[0].contains("--after")
+  })
+}

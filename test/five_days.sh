@@ -19,6 +19,12 @@ seq 0 5 99995 | sed 's/.*/&.017-&.350/' | "$PROGRAM" cut match.crk --clips - -o 
 "$PROGRAM" info many.crk > info.txt
 grep -qx 'plays for 1:51:00.000' info.txt
 
+# So do they with extra play, of which only the first clip loses any, to the match's start.
+seq 0 5 99995 | sed 's/.*/&.017-&.350/' |
+  "$PROGRAM" cut match.crk --clips - --before 0.1 --after 0.067 -o many.crk
+"$PROGRAM" info many.crk > info.txt
+grep -qx 'plays for 2:46:39.917' info.txt
+
 "$PROGRAM" cut match.crk 0-30:00:00 -o /dev/null
 
 # A cut that's stopped as it copies takes away what it has written, and doesn't finish first.
