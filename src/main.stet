@@ -143,6 +143,15 @@ fn cut(path: Path, ranges: [Text], options: Cut) {
     extra.before == options.before.ms and extra.after == options.after.ms
   }
 
+  // An unfinished match is cut only once it has all the extra play, unless a language is missing.
+  claim before highlight.plan(from, planned_clips, languages, extra) {
+    every live.Reader.into_source(reader) returned _ {
+      reader.is_finished
+        or (every clip in planned_clips { clip.end + extra.after <= from.length() })
+        or any code in languages { not reader.joined.languages().has(code) }
+    }
+  }
+
   out = options.out.path()
   var wanted = ranges.map(range => parse_range(range))
   if options.clips is some(list) { wanted += read_ranges(list.path(), out) }
