@@ -144,7 +144,7 @@ test "a refused cut leaves the match and the old highlight alone" with scenarios
   with_match(() => {
     before = bytes_of("match")
     write_file("clip", "old")
-    expect run_command("cut match -o clip") == refusal("there are no ranges to cut")
+    expect run_command("cut match -o clip") == refusal("there are no ranges to cut", exit_code: 2)
     expect run_command("cut match 1-2 5-6.001 -o clip")
       == refusal("0:00:05.000-0:00:06.001 runs past the end, at 0:00:06.000")
     expect run_command("cut match 1-2 -o clip --languages en,fr")
@@ -626,9 +626,9 @@ test "several cuts wait at once, and each begins when its ranges are recorded" w
 }
 
 // Runs a command that has to be refused after about so long, and to leave `clip` as it was.
-fn expect_refusal_after(time: Duration, command: Str, message: Str) {
+fn expect_refusal_after(time: Duration, command: Str, message: Str, exit_code: Int = 1) {
   began = Clock.monotonic()
-  expect run_command(command) == refusal(message)
+  expect run_command(command) == refusal(message, exit_code)
   expect time <= Clock.monotonic() - began < time + 200ms
   expect bytes_of("clip") == "old".bytes
   expect all_files().keys().sorted() == ["clip", "match", "plain"]
@@ -657,11 +657,11 @@ test "no other failure waits" with scenarios {
     ("absent 4-5 -o clip", "\"absent\": no such file or folder"),
     ("match 4-5 -o absent/clip", "\"absent/clip\": no such file or folder"),
     ("match 4-5 -o clip --languages en,fr", "there's no commentary in fr, only in en, hi, ta"),
-    ("match -o clip", "there are no ranges to cut"),
   )
 
   while_recording(() => {
     expect_refusal_after(0s, "cut {arguments} --wait 1:00", message)
+    expect_refusal_after(0s, "cut match -o clip --wait 1:00", "there are no ranges to cut", 2)
     expect run_command("cut match 4-5 -o clip --wait soon").exit_code == 2
   })
 }
@@ -979,5 +979,17 @@ test "wickets are cut with extra play, and then cut again with more" with scenar
 
     bad = run_command("cut match.crk 30-40 --after soon -o bad.crk")
     expect bad.exit_code == 2 and bad.stdout == "" and bad.stderr.lines()[0].contains("--after")
+  })
+}
+
+// ## Cuts with no ranges
+
+test "a list of only comments has no ranges, and a missing match doesn't hide that" with scenarios {
+  no_ranges = refusal("there are no ranges to cut", exit_code: 2)
+  with_tool(() => {
+    expect output_of("generate --live --speed 1 --until 1 -o g") == ""
+    expect run_command("cut g --clips - --wait 1:00 -o x", input: "# no wicket yet\n\n")
+      == no_ranges
+    expect run_command("cut missing.crk -o x") == no_ranges
   })
 }
