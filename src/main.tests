@@ -993,3 +993,24 @@ test "a list of only comments has no ranges, and a missing match doesn't hide th
     expect run_command("cut missing.crk -o x") == no_ranges
   })
 }
+
+test "a cut with no ranges is a mistake in the request, whatever the match is" with scenarios {
+  list = each("", "--clips empty", "--clips comments", "--clips -")
+  with_match(() => {
+    _ = output_of("generate -o unfinished --live --length 6 --until 2")
+    write_file("damaged", bytes_of("unfinished")[..30])
+    write_file("empty", "")
+    write_file("comments", "# rain\n\n  # still raining\n")
+    write_file("clip", "old")
+    main_host().edit_disk(disk => { disk.denied = ["private"] })
+    before = all_files()
+    for source in ["match", "unfinished", "damaged", "empty", "private", "absent", "match/x", "."] {
+      for rest in ["-o clip", "-o clip --wait 1:00 --languages fr", "-o absent/clip"] {
+        expect run_command("cut {source} {list} {rest}", input: "# rain\n")
+          == refusal("there are no ranges to cut", exit_code: 2)
+      }
+    }
+
+    expect all_files() == before
+  })
+}
