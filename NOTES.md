@@ -26,7 +26,8 @@
 13. `--before 0` and `--after 0` change no highlight and no refusal.
 
 ## Other rules
-- A range includes its start and leaves out its end, and can't be empty. A cut needs at least one.
+- A range includes its start and leaves out its end, and can't be empty.
+- A cut with no range exits with 2, whatever state the match is in.
 - A range that runs past the end of a finished match is refused, and so are an empty `--languages`
   and a file whose tracks share bytes.
 - Samples have no checksums, and memory has no limit, since matches come from our own recorder.

@@ -155,6 +155,7 @@ fn cut(path: Path, ranges: [Text], options: Cut) {
   out = options.out.path()
   var wanted = ranges.map(range => parse_range(range))
   if options.clips is some(list) { wanted += read_ranges(list.path(), out) }
+  if wanted.is_empty() { fail Refusal.no_clips }
   if io.is_same_file(path, out) {
     fail BadRequest { message: "--out is the file that's being cut" }
   }
@@ -284,7 +285,7 @@ fn main() -> u8 {
   run(command) catch e {
     return match e {
       BadRequest(request) => report(2, request.message)
-      Refusal(refusal) => report(1, refusal.message())
+      Refusal(refusal) => report(if refusal is :no_clips { 2 } else { 1 }, refusal.message())
       Damage(damage) => report(1, "can't read the input: {damage.message}")
       TooLarge(_) => report(1, "the result would be too large for the container")
       io.Error(error) => report(1, "{error}")
