@@ -1014,3 +1014,16 @@ test "a cut with no ranges is a mistake in the request, whatever the match is" w
     expect all_files() == before
   })
 }
+
+// ## A recorder's first second
+
+test "a cut just after a recorder has started waits for the new match" with scenarios {
+  has_old_match = each(true, false)
+  with_tool(() => {
+    if has_old_match { _ = output_of("generate -o g") }
+    _ = scenarios.start_command("generate --live --speed 1 --seed 2 -o g")
+    scenarios.wait(500ms)
+    expect run_command("cut g 5:00-5:20 --wait 5 -o x")
+      == refusal("0:05:00.000-0:05:20.000 isn't recorded yet: the match has reached 0:00:05.000")
+  })
+}
