@@ -356,15 +356,16 @@ test "a wrong --speed or --until is refused" with scenarios {
   })
 }
 
-test "each second is written once it has been played, and each wicket is printed then"
+test "the first second is written at once, and each later one and its wickets once it's played"
     with scenarios {
-  speed = each(1, 4)
+  speed = each(1, 2, 4, 10)
   with_tool(() => {
     wickets = output_of("generate -o whole --live --length 14").lines()
     write_file("match", "old")
     process = scenarios.start_command("generate -o match --live --length 14 --speed {speed}")
-    scenarios.wait(500ms / speed)
-    expect bytes_of("match") == "old".bytes
+    scenarios.wait(20ms)
+    expect bytes_of("match") == after_seconds(bytes_of("whole"), 1)
+    scenarios.wait(500ms / speed - 20ms)
     for count in 1..=14 {
       expect process.exit_code() is none
       scenarios.wait(1s / speed)
