@@ -58,7 +58,8 @@
 - `generate --live` has the same samples, chunks and wickets as `generate`. Its file replaces `--out`
   once the first second is whole. After N seconds it holds the samples that begin before N seconds.
 - `--speed` and `--until` don't change the bytes, so an unfinished match is the start of the whole.
-- With `--speed`, a second is written when it has been played, and a recorder that's late catches up.
+- The first second is written at once. With `--speed`, each later one is written when it has been
+  played, and a recorder that's late catches up.
 - A signal, a kill, a full disk or a failure to print a wicket leaves an unfinished match.
 - A recorder whose file is overwritten in place stops with 1. One whose file is moved, removed or
   replaced by name goes on writing the file that it began.

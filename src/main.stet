@@ -61,7 +61,7 @@ fn record(options: Generate, recording: Recording, wickets: [Wicket], take suppl
 
     // allow(slow-guard): it only loops over the tracks.
     block = place.add_second(second, samples, is_last: played == recording.length())
-    if options.speed is some(speed) {
+    if index > 0 and options.speed is some(speed) {
       pause = began + Duration.from_ms(played) / speed - Clock.monotonic()
       if pause > 0s { _ = tasks.sleep(pause) }
     }
