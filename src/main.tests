@@ -1028,3 +1028,33 @@ test "a cut just after a recorder has started waits for the new match" with scen
       == refusal("0:05:00.000-0:05:20.000 isn't recorded yet: the match has reached 0:00:05.000")
   })
 }
+
+// ## What a killed save leaves behind
+
+test "a leftover match isn't cut until it's renamed, but info reads it" with scenarios {
+  leftover = ".k.af63e64c8601fd8a.saving~"
+  with_tool(() => {
+    expect output_of("generate --length 2:00 --seed 3 -o {leftover}")
+      == output_of("generate --length 2:00 --seed 3 -o match")
+    before = all_files()
+    for range in ["0-11:00", "0-20"] {
+      result = run_command("cut {leftover} {range} -o k")
+      expect all_files().keys() == before.keys() and all_files() == before
+      expect result.exit_code == 2 and result.stdout == "" and result.stderr.contains("rename")
+    }
+
+    description = output_of("info {leftover}")
+    expect description.lines() == [
+      "plays for 0:02:00.000",
+      "",
+      "track     rate  samples  keyframes  chunks   bytes",
+      "picture  90000     2990         68     120  581518",
+      "en       48000     5625       5625     120  218848",
+      "hi       44100     5168       5168     120  198953",
+      "ta       32000     3334       3334     120  129302",
+      "",
+      "edit  plays at                 hidden lead-in",
+      "   1  0:00:00.000-0:02:00.000            0 ms",
+    ]
+  })
+}
