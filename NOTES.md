@@ -50,6 +50,8 @@
   match with a whole second. That waits until the tables are worked out, for at most 5 s. After
   that, a second Ctrl-C, `kill -9` or a power cut, a hidden `.NAME.….saving~` may stay beside
   `--out`, until the next save under that name.
+- A match or a `--clips` file with such a hidden name is refused with 2, before any other mistake in
+  the cut, even having no ranges. So is a list that `< FILE` reads from one. `info` reads it.
 - A match and `--out` have to be files, and not pipes.
 - A generated match has ten wickets, one in each tenth. A wicket's range runs from 12 s before it to
   8 s after, or as much of that as the match has. The same options give the same file.

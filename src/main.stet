@@ -1,10 +1,12 @@
 // The commands, and the messages and exit codes for their failures.
 import cli
+import file_trees
 import io
 import random
 import sockets
 import system
 import tasks
+import unix { FileInfo }
 import ./clips { Clip, Extra }
 import ./container { Source }
 import ./generator { ByteSupply, Wicket }
@@ -152,6 +154,9 @@ fn cut(path: Path, ranges: [Text], options: Cut) {
     }
   }
 
+  refuse_leftover(path)
+  if options.clips?.path() is some(list) { refuse_leftover(list) }
+
   out = options.out.path()
   var wanted = ranges.map(range => parse_range(range))
   if options.clips is some(list) { wanted += read_ranges(list.path(), out) }
@@ -230,6 +235,26 @@ fn save<E>(out: Path, fill: fn(fn([u8]) fails io.Error) fails E | io.Error) fail
   if received is some(signal) { Signals.exit_with_signal(signal) }
 }
 
+// A save clears the hidden file that a killed one left behind, so that can't be an input.
+fn refuse_leftover(input: Path) {
+  // Whatever else is wrong with the input is reported when it's opened.
+  real = io.real_path(input) catch e {
+    if e.reason is :missing { return }
+    input.display()
+  }
+
+  for path in [input.display(), real] { refuse_leftover_name(path) }
+}
+
+fn refuse_leftover_name(path: Str) {
+  name = path.cut_last('/').1 else path
+  if name.ends_with(".saving~") and file_trees.is_unfinished(name) {
+    fail BadRequest {
+      message: "\"{path}\" is named like an unfinished save, which the next save deletes: rename it",
+    }
+  }
+}
+
 fn parse_range(text: Str) -> Clip fails BadRequest {
   Clip.parse(text) catch mistake {
     fail BadRequest { message: "\"{text}\" isn't a range: {mistake.message}" }
@@ -241,6 +266,10 @@ fn read_ranges(path: Path?, out: Path) -> List<Clip> {
   claim if succeeds { clips.parse_list returned result }
 
   redirected = if path is none { io.open_stdin() } else { none }
+  if redirected is some(file) and FileInfo.real_path_of(file.handle) is :ok(real) {
+    refuse_leftover_name(real)
+  }
+
   stat = if path is some(list) { io.stat(list) } else { redirected?.stat() }
   if stat is some(input) and io.stat(out) is some(output) and input.is_same_file(output) {
     fail BadRequest { message: "--out is the --clips file" }
