@@ -1058,3 +1058,21 @@ test "a leftover match isn't cut until it's renamed, but info reads it" with sce
     ]
   })
 }
+
+// ## Files that come to --out during a command
+
+fn move(from: Path, to: Path) {
+  main_host().run_function(() => io.rename(from, to, durable: false))
+}
+
+test "a match that's moved to --out as a wait ends is left alone" with scenarios {
+  with_tool(() => {
+    _ = output_of("generate -o whole --live --length 6")
+    _ = output_of("generate -o match --live --length 6 --until 2")
+    process = scenarios.start_command("cut match 1-4 --wait 1:00 -o k")
+    scenarios.wait(1020ms)
+    write_in_place(0, bytes_of("whole"))
+    move("match", "k")
+    expect process.wait_for_exit(1s) == 1 and bytes_of("k") == bytes_of("whole")
+  })
+}
