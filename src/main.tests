@@ -1076,3 +1076,50 @@ test "a match that's moved to --out as a wait ends is left alone" with scenarios
     expect process.wait_for_exit(1s) == 1 and bytes_of("k") == bytes_of("whole")
   })
 }
+
+// Runs a command once for each of its file operations, and calls `change` just before that one.
+// Returns how many of those runs `is_harmed` objects to.
+fn count_harmful_moments(
+  command: Str,
+  prepare: fn(),
+  change: concurrent fn(),
+  is_harmed: fn(CommandResult) -> Bool,
+) -> Int {
+  var count = 0
+  for operation in 1..=150 {
+    prepare()
+    (result, changed) =
+      sim.pause_at_file_operation(operation, 1m, () => run_command(command), _ => change())
+    if changed is none {
+      expect result.exit_code == 0 and operation > 1
+      return count
+    }
+
+    if is_harmed(result) { count += 1 }
+  }
+
+  panic("the command has more file operations than were tried")
+}
+
+test "an input that's moved to --out is safe until the highlight's own rename" with scenarios {
+  form = each("", "--live")
+  input: Path = each("match", "list")
+  has_old_highlight = each(true, false)
+  with_tool(() => {
+    _ = output_of("generate -o whole --length 2 {form}")
+    original = if input.display() == "match" { bytes_of("whole") } else { copy "1-1.1\n".bytes }
+    losses = count_harmful_moments(
+      "cut match --clips list -o clip",
+      () => {
+        write_file("match", bytes_of("whole"))
+        write_file("list", "1-1.1\n")
+        write_file("clip", "old")
+        if not has_old_highlight { scenarios.remove_file("clip") }
+      },
+      () => move(input, "clip"),
+      _ => bytes_of("clip") != original,
+    )
+
+    expect losses <= 1
+  })
+}
