@@ -45,7 +45,8 @@
 - A highlight's languages come in the order that they're asked for. Naming one twice is refused.
 - An option that's given twice is refused, apart from `--live`, which has no value to lose.
 - `--out` replaces a file that's there, unless it's the match or the `--clips` file. That includes
-  `--clips - < FILE`, unless another program has already read part of that input.
+  a plain, unread `--clips - < FILE`. If `--out` has become either by the time that the highlight is
+  ready, the cut exits with 1 and leaves it alone.
 - Ctrl-C, SIGTERM or SIGHUP stops a command and removes its unfinished file, unless that's a live
   match with a whole second. That waits until the tables are worked out, for at most 5 s. After
   that, a second Ctrl-C, `kill -9` or a power cut, a hidden `.NAME.….saving~` may stay beside

@@ -13,6 +13,7 @@ import ./generator { ByteSupply, Wicket }
 import ./highlight { Refusal }
 import ./live
 import ./options { Command, Cut, Generate }
+import ./output { Taken }
 import ./recording { Damage, Recording }
 import ./runs { TooLarge }
 import ./seconds { second_ms }
@@ -40,7 +41,7 @@ fn generate(options: Generate) {
     return
   }
 
-  save(options.out.path(), add => container.write_match(recording, add, () => {
+  save(options.out.path(), [], add => container.write_match(recording, add, () => {
     generator.invent_bytes(edit rng, recording.sample_bytes(), add)
   }))
 
@@ -69,7 +70,7 @@ fn record(options: Generate, recording: Recording, wickets: [Wicket], take suppl
     }
 
     if index == 0 {
-      save(out, add => add(opening + block))
+      save(out, [], add => add(opening + block))
       growing = open_to_grow(out)
     } else if growing is some(file) {
       before.fail_if_overwritten(file)
@@ -101,14 +102,14 @@ fn print_wickets(wickets: [Wicket], after: Int, up_to: Int) {
 
 fn cut(path: Path, ranges: [Text], options: Cut) {
   // Nothing is saved over the file that's being cut.
-  claim before io.save_with(saved, _, _) { io.is_same_file(path, saved) returned false }
-  claim never uses files except [files.read, io.save_with]
+  claim before output.save(saved, _, _) { io.is_same_file(path, saved) returned false }
+  claim never uses files except [files.read, output.save]
 
   // The source is the file that was named, and a cut that succeeds has been saved to --out.
   claim before Source.read(file) { file.name == path.display() }
   claim before live.Reader.open(file) { file.name == path.display() }
-  claim before io.save_with(saved, _, _) { saved == options.out.path() }
-  claim if succeeds { io.save_with returned _ }
+  claim before output.save(saved, _, _) { saved == options.out.path() }
+  claim if succeeds { output.save returned _ }
 
   // What's written is the plan for this source, once.
   claim container.write_highlight.calls.size <= 1
@@ -159,7 +160,12 @@ fn cut(path: Path, ranges: [Text], options: Cut) {
 
   out = options.out.path()
   var wanted = ranges.map(range => parse_range(range))
-  if options.clips is some(list) { wanted += read_ranges(list.path(), out) }
+  var list_file: io.File? = none
+  if options.clips is some(list) {
+    list_file = open_list(list.path())
+    wanted += read_ranges(list_file, out)
+  }
+
   if wanted.is_empty() { fail Refusal.no_clips }
   if io.is_same_file(path, out) {
     fail BadRequest { message: "--out is the file that's being cut" }
@@ -169,7 +175,9 @@ fn cut(path: Path, ranges: [Text], options: Cut) {
   // If the source is overwritten meanwhile, its tables may not match its bytes, so nothing is
   // saved. A live match may grow, so its Source looks out for that in a way of its own.
   file = io.open(path)
-  save(out, add => {
+  var inputs: List<io.Stat> = [file.stat()]
+  if list_file is some(list) { inputs.push(list.stat()) }
+  save(out, inputs, add => {
     if live.is_live(file) {
       write_cut(wait_for_ranges(file, path, wanted, options).into_source(), wanted, options, add)
     } else {
@@ -223,10 +231,11 @@ fn wait_for_ranges(file: io.File, path: Path, wanted: [Clip], options: Cut) -> l
   reader
 }
 
-// Like `io.save_with`, but a signal to stop removes the unfinished file before it ends the program.
-fn save<E>(out: Path, fill: fn(fn([u8]) fails io.Error) fails E | io.Error) fails E | io.Error {
+// Like `output.save`, but a signal to stop removes the unfinished file before it ends the program.
+fn save<E>(out: Path, inputs: [io.Stat], fill: fn(fn([u8]) fails io.Error) fails E | io.Error)
+    fails E | Taken | io.Error {
   (_, received) = sockets.until_signal([:int, :term, :hup], 5s, () => {
-    io.save_with(out, add => fill(bytes => {
+    output.save(out, inputs, add => fill(bytes => {
       if not tasks.yield_now() { fail io.error(out, :canceled) }
       add(bytes)
     }))
@@ -261,21 +270,24 @@ fn parse_range(text: Str) -> Clip fails BadRequest {
   }
 }
 
-// Reads standard input if there's no path. After `< file`, that's a file which `out` might name.
-fn read_ranges(path: Path?, out: Path) -> List<Clip> {
+// With no path, the list is standard input, which is only a file after `< file`.
+fn open_list(path: Path?) -> io.File? {
+  if path is some(list) { return io.open(list) }
+
+  redirected = try io.open_stdin()
+  if FileInfo.real_path_of(redirected.handle) is :ok(real) { refuse_leftover_name(real) }
+  redirected
+}
+
+// Reads standard input if there's no file.
+fn read_ranges(list: read io.File?, out: Path) -> List<Clip> {
   claim if succeeds { clips.parse_list returned result }
 
-  redirected = if path is none { io.open_stdin() } else { none }
-  if redirected is some(file) and FileInfo.real_path_of(file.handle) is :ok(real) {
-    refuse_leftover_name(real)
-  }
-
-  stat = if path is some(list) { io.stat(list) } else { redirected?.stat() }
-  if stat is some(input) and io.stat(out) is some(output) and input.is_same_file(output) {
+  if list is some(file) and io.stat(out) is some(saved) and file.stat().is_same_file(saved) {
     fail BadRequest { message: "--out is the --clips file" }
   }
 
-  reader = if redirected is some(file) { file.reader() } else { io.reader_or_stdin(path) }
+  reader = if list is some(file) { file.reader() } else { io.stdin() }
   text = reader.read_all().utf8_lossy()
   clips.parse_list(text) catch line {
     fail BadRequest {
@@ -315,6 +327,7 @@ fn main() -> u8 {
     return match e {
       BadRequest(request) => report(2, request.message)
       Refusal(refusal) => report(if refusal is :no_clips { 2 } else { 1 }, refusal.message())
+      Taken(taken) => report(1, taken.message)
       Damage(damage) => report(1, "can't read the input: {damage.message}")
       TooLarge(_) => report(1, "the result would be too large for the container")
       io.Error(error) => report(1, "{error}")

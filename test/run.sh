@@ -40,6 +40,18 @@ expect_text err '--out is the --clips file'
 expect_exit 1 "$PROGRAM" generate -o missing/match.crk
 expect_text err 'no such file or folder'
 
+mkfifo pipe
+for out in . new/ pipe /dev/stdout; do expect_exit 1 "$PROGRAM" generate -o "$out"; done
+[ ! -e new ]
+
+# A save goes through a symbolic link, and keeps the file's permissions.
+ln -s same.crk same.link
+chmod 640 same.crk
+expect_exit 0 "$PROGRAM" cut match.crk 1-2 -o same.link
+expect_exit 0 "$PROGRAM" info same.crk
+expect_text out 'plays for 0:00:01.000'
+[ -L same.link ] && [ -n "$(find same.crk -perm 640)" ] || { echo "the link or the mode is lost"; exit 1; }
+
 if [ -e /dev/full ]; then
   for command in 'generate -o other.crk' 'info match.crk'; do
     expect_exit 1 sh -c "\"\$PROGRAM\" $command > /dev/full"
