@@ -1123,3 +1123,19 @@ test "an input that's moved to --out is safe until the highlight's own rename" w
     expect losses <= 1
   })
 }
+
+// ## Recordings in progress
+
+test "a second recorder doesn't take the first one's name" with scenarios {
+  with_tool(() => {
+    wickets = output_of("generate --live --length 2:00 -o whole")
+    recorder = scenarios.start_command("generate --live --length 2:00 --speed 100 -o match")
+    scenarios.wait(1s)
+    second = run_command("generate --live --length 2:00 --seed 2 -o match")
+    expect second.exit_code == 1
+      and second.stdout == ""
+      and second.stderr.contains("being recorded")
+    expect recorder.wait_for_exit(1m) == 0 and recorder.stdout() == wickets
+    expect bytes_of("match") == bytes_of("whole")
+  })
+}
