@@ -1,5 +1,6 @@
 // These tests run the real main on a simulated machine.
 import crc
+import file_details
 import sim
 import unix
 import server/scenarios {
@@ -1079,23 +1080,23 @@ test "a match that's moved to --out as a wait ends is left alone" with scenarios
 
 // Runs a command once for each of its file operations, and calls `change` just before that one.
 // Returns how many of those runs `is_harmed` objects to.
-fn count_harmful_moments(
+fn count_harmful_moments<T>(
   command: Str,
   prepare: fn(),
-  change: concurrent fn(),
-  is_harmed: fn(CommandResult) -> Bool,
+  change: concurrent fn() -> T,
+  is_harmed: fn(CommandResult, T) -> Bool,
 ) -> Int {
   var count = 0
   for operation in 1..=150 {
     prepare()
     (result, changed) =
       sim.pause_at_file_operation(operation, 1m, () => run_command(command), _ => change())
-    if changed is none {
+    made = changed else {
       expect result.exit_code == 0 and operation > 1
       return count
     }
 
-    if is_harmed(result) { count += 1 }
+    if is_harmed(result, made) { count += 1 }
   }
 
   panic("the command has more file operations than were tried")
@@ -1117,7 +1118,7 @@ test "an input that's moved to --out is safe until the highlight's own rename" w
         if not has_old_highlight { scenarios.remove_file("clip") }
       },
       () => move(input, "clip"),
-      _ => bytes_of("clip") != original,
+      (_, _) => bytes_of("clip") != original,
     )
 
     expect losses <= 1
@@ -1137,5 +1138,124 @@ test "a second recorder doesn't take the first one's name" with scenarios {
       and second.stderr.contains("being recorded")
     expect recorder.wait_for_exit(1m) == 0 and recorder.stdout() == wickets
     expect bytes_of("match") == bytes_of("whole")
+  })
+}
+
+// One of each kind of command that saves, to be followed by its --out.
+const savers: List<Text> = [
+  "generate --length 2 --seed 2 -o",
+  "generate --length 2 --seed 2 --live -o",
+  "cut plain 1-1.1 -o",
+]
+
+fn being_recorded(name: Str) -> CommandResult {
+  refusal("\"{name}\" is being recorded, so it's left alone")
+}
+
+test "no command replaces a recording, by any of its names" with scenarios {
+  saver = each(savers)
+  while_recording(() => {
+    main_host().run_function(() => {
+      io.make_folders("folder")
+      file_details.make_symlink("match", at: "soft")
+      file_details.make_hard_link("match", at: "folder/hard")
+    })
+
+    for name in ["match", "./match", "folder/../match", "soft", "folder/hard"] {
+      expect run_command("{saver} {name}") == being_recorded(name)
+    }
+
+    expect run_command("cut plain 1-9 -o match") == being_recorded("match")
+    expect run_command("cut match 0-1 -o soft")
+      == refusal("--out is the file that's being cut", exit_code: 2)
+
+    main_host().run_function(() => io.remove("folder/hard"))
+    move("match", "moved")
+    expect run_command("{saver} moved") == being_recorded("moved")
+    _ = output_of("{saver} match")
+
+    scenarios.wait(5s)
+    player.expect_same_match(bytes_of("moved"), bytes_of("plain"))
+  })
+}
+
+test "a recording that its user may only write is still known" with scenarios {
+  while_recording(() => {
+    main_host().run_function(() => file_details.chmod("match", 0o200))
+    main_host().run_function(() => file_details.chmod("clip", 0o200))
+    expect run_command("cut plain 1-2 -o match") == being_recorded("match")
+    _ = output_of("cut plain 1-2 -o clip")
+  })
+}
+
+test "a recording is safe from the moment that it has its name" with scenarios {
+  saver = each(savers)
+  with_tool(() => {
+    _ = output_of("generate -o plain --length 2")
+    _ = output_of("generate -o whole --length 3 --live")
+    losses = count_harmful_moments(
+      "generate -o match --length 3 --live",
+      () => write_file("match", "old"),
+      () => run_command("{saver} match"),
+      (result, _) => result.exit_code != 0 or bytes_of("match") != bytes_of("whole"),
+    )
+
+    expect losses == 0
+  })
+}
+
+test "a recording can be replaced once its recorder has stopped" with scenarios {
+  saver = each(savers)
+  signal: unix.SignalKind? = each(none, :term, :kill)
+  with_tool(() => {
+    _ = output_of("generate -o plain --length 2")
+    recorder = scenarios.start_command("generate -o match --length 3 --live --speed 1")
+    scenarios.wait(2500ms)
+    if signal is some(kind) { recorder.signal(kind) }
+    expect recorder.wait_for_exit(1m) is not none
+
+    for name in ["match", "expected"] { _ = output_of("{saver} {name}") }
+    expect bytes_of("match") == bytes_of("expected")
+  })
+}
+
+test "a cut that's waiting doesn't replace a recording that has begun meanwhile" with scenarios {
+  while_recording(() => {
+    cutter = scenarios.start_command("cut match 1-3 --wait 1:00 -o clip")
+    scenarios.wait(100ms)
+    recorder = scenarios.start_command("generate -o clip --length 5.5 --live --speed 1")
+    expect cutter.wait_for_exit(1m) == 1 and cutter.stderr() == being_recorded("clip").stderr
+    expect recorder.wait_for_exit(1m) == 0 and bytes_of("clip") == bytes_of("match")
+  })
+}
+
+test "a recording that begins at any moment of another command isn't replaced" with scenarios {
+  saver = each(savers)
+  has_old_file = each(true, false)
+  with_tool(() => {
+    _ = output_of("generate -o plain --length 2")
+    _ = output_of("generate -o whole --length 2 --live")
+    losses = count_harmful_moments(
+      "{saver} match",
+      () => {
+        write_file("match", "old")
+        if not has_old_file { scenarios.remove_file("match") }
+      },
+      () => {
+        recorder = scenarios.start_command("generate -o match --length 2 --live --speed 1")
+        scenarios.wait(500ms)
+        recorder
+      },
+      (result, recorder) => if recorder.wait_for_exit(1m) == 0 {
+        bytes_of("match") != bytes_of("whole")
+      } else {
+        // Only another recorder that got there first may stop it.
+        recorder.stderr() != being_recorded("match").stderr
+          or not saver.contains("--live")
+          or result.exit_code != 0
+      },
+    )
+
+    expect losses == 0
   })
 }

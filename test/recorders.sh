@@ -1,0 +1,84 @@
+#!/bin/sh
+# Real recorders and other commands contend for one --out.
+set -eu
+
+fail() { echo "$1"; exit 1; }
+
+# Starts a recording that would last for a minute, and waits for its file.
+start_recorder() {
+  "$PROGRAM" generate --live --length 10:00 --speed 10 -o "$1" > printed 2> recorder.err &
+  recorder=$!
+  until [ -e "$1" ]; do
+    kill -0 "$recorder"
+    sleep 0.01
+  done
+}
+
+recorder=
+trap 'kill -KILL $recorder 2> /dev/null || true' EXIT
+
+expect_refusal() {
+  code=0
+  "$PROGRAM" "$@" > /dev/null 2> err || code=$?
+  [ "$code" = 1 ] && grep -q 'being recorded' err || fail "$*: exit code $code $(cat err)"
+}
+
+"$PROGRAM" generate --length 3 -o plain > /dev/null
+
+# A recording is refused by any name, until its recorder is killed.
+start_recorder match
+ln -s match soft
+ln match hard
+for out in match "$PWD/match" soft hard; do
+  expect_refusal generate -o "$out"
+  expect_refusal generate --live -o "$out"
+  expect_refusal cut plain 1-2 -o "$out"
+done
+[ match -ef hard ] || fail "the recording was replaced"
+rm hard
+
+# Nor is it cleared as a leftover, if it's given the name of one.
+leftover=.k.af63e64c8601fd8a.saving~
+mv match "$leftover"
+"$PROGRAM" cut plain 1-2 -o k
+mv "$leftover" match
+kill -KILL "$recorder"
+wait "$recorder" 2> /dev/null || true
+"$PROGRAM" cut plain 1-2 -o match
+
+# A cut saves where its --out led when it began, so that's where it has to look.
+"$PROGRAM" generate --live --length 3 -o whole > /dev/null
+"$PROGRAM" generate --live --length 3 --until 1 -o growing > /dev/null
+mkdir day
+expect_refusal cut growing 1-2 --wait 30 -o day/k &
+cutting=$!
+until [ -n "$(ls -A day)" ]; do
+  kill -0 "$cutting"
+  sleep 0.01
+done
+sleep 0.5
+mv day yesterday
+start_recorder yesterday/k
+tail -c +$(($(wc -c < growing) + 1)) whole >> growing
+wait "$cutting"
+kill -KILL "$recorder"
+wait "$recorder" 2> /dev/null || true
+
+# Of the recorders that start at once, one gets the name and the others are refused.
+for round in $(seq 40); do
+  rm -f match err.*
+  if [ $((round % 2)) = 0 ]; then echo old > match; fi
+  recorder=
+  for seed in 1 2 3 4; do
+    "$PROGRAM" generate --live --length 1:00 --speed 1 --seed "$seed" -o match 2> "err.$seed" &
+    recorder="$recorder $!"
+  done > /dev/null
+
+  for _ in $(seq 3000); do
+    [ "$(cat err.* 2> /dev/null | wc -l)" -lt 3 ] || break
+    sleep 0.01
+  done
+  kill -KILL $recorder 2> /dev/null || true
+  wait
+  [ "$(cat err.* | grep -c 'being recorded')" = 3 ] || fail "a recording was replaced: $(cat err.*)"
+done
