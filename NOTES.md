@@ -12,7 +12,7 @@
 3. Sample bytes are copied unchanged.
 4. Picture and commentary never drift apart by more than one sample, however many clips are joined.
 5. I get the languages that I asked for, and no others.
-6. A cut never harms the match, and never leaves half a highlight file.
+6. A cut never harms the match, whether it succeeds or fails, and never leaves half a highlight file.
 7. A file whose tables are damaged is refused, and not cut wrongly.
 8. A highlight from a live match, whenever it's cut, is byte for byte the one that the same cut of
    the plain match gives.
@@ -24,6 +24,8 @@
 12. Each clip shows its range and all the extra play that I asked for, unless the match starts or
     ends first.
 13. `--before 0` and `--after 0` change no highlight and no refusal.
+14. No command replaces a recording while its recorder runs.
+15. The same options give the same match, and the same cut the same highlight, as they always have.
 
 ## Other rules
 - A range includes its start and leaves out its end, and can't be empty.
@@ -63,6 +65,11 @@
 - `--speed` and `--until` don't change the bytes, so an unfinished match is the start of the whole.
 - The first second is written at once. With `--speed`, each later one is written when it has been
   played, and a recorder that's late catches up.
+- A `generate` or a `cut` whose `--out` is a running recorder's file, by any name, exits with 1. That's
+  checked at the start, and again when the new file is ready. If it's the cut's own match, it's 2.
+- A recorder holds a lock on its file's first byte, so it doesn't start on a disk without locks. Any
+  file with that byte locked counts as being recorded. One that this user can neither read nor write
+  isn't replaced, since it might be.
 - A signal, a kill, a full disk or a failure to print a wicket leaves an unfinished match.
 - A recorder whose file is overwritten in place stops with 1. One whose file is moved, removed or
   replaced by name goes on writing the file that it began.

@@ -21,6 +21,9 @@ import ./summary
 
 const poll_interval = 50ms  // How often a cut that's waiting looks for more seconds.
 
+// Every command saves by the one way that spares a recording. A recorder then adds to its own file.
+claim never uses files except [files.read, output.save, io.File.write_at, io.File.sync]
+
 // The user asked for something that makes no sense, whatever the match holds.
 data BadRequest { message: Text }
 
@@ -41,7 +44,7 @@ fn generate(options: Generate) {
     return
   }
 
-  save(options.out.path(), [], add => container.write_match(recording, add, () => {
+  _ = save(options.out.path(), add => container.write_match(recording, add, () => {
     generator.invent_bytes(edit rng, recording.sample_bytes(), add)
   }))
 
@@ -70,8 +73,7 @@ fn record(options: Generate, recording: Recording, wickets: [Wicket], take suppl
     }
 
     if index == 0 {
-      save(out, [], add => add(opening + block))
-      growing = open_to_grow(out)
+      growing = save(out, is_recording: true, add => add(opening + block))
     } else if growing is some(file) {
       before.fail_if_overwritten(file)
       file.write_at(before.end, block)
@@ -81,12 +83,6 @@ fn record(options: Generate, recording: Recording, wickets: [Wicket], take suppl
   }
 
   if growing is some(file) { file.sync() }
-}
-
-// Returns none for /dev/null, which is all that a save accepts apart from a file.
-fn open_to_grow(path: Path) -> io.File? {
-  if io.stat(path) is some(stat) and stat.kind is not :file { return none }
-  io.open_to_write(path, create: false)
 }
 
 // Prints the wickets whose ranges end between two times.
@@ -102,13 +98,13 @@ fn print_wickets(wickets: [Wicket], after: Int, up_to: Int) {
 
 fn cut(path: Path, ranges: [Text], options: Cut) {
   // Nothing is saved over the file that's being cut.
-  claim before output.save(saved, _, _) { io.is_same_file(path, saved) returned false }
+  claim before output.save(saved, _, _, _) { io.is_same_file(path, saved) returned false }
   claim never uses files except [files.read, output.save]
 
   // The source is the file that was named, and a cut that succeeds has been saved to --out.
   claim before Source.read(file) { file.name == path.display() }
   claim before live.Reader.open(file) { file.name == path.display() }
-  claim before output.save(saved, _, _) { saved == options.out.path() }
+  claim before output.save(saved, _, _, _) { saved == options.out.path() }
   claim if succeeds { output.save returned _ }
 
   // What's written is the plan for this source, once.
@@ -177,7 +173,7 @@ fn cut(path: Path, ranges: [Text], options: Cut) {
   file = io.open(path)
   var inputs: List<io.Stat> = [file.stat()]
   if list_file is some(list) { inputs.push(list.stat()) }
-  save(out, inputs, add => {
+  _ = save(out, inputs, add => {
     if live.is_live(file) {
       write_cut(wait_for_ranges(file, path, wanted, options).into_source(), wanted, options, add)
     } else {
@@ -232,16 +228,21 @@ fn wait_for_ranges(file: io.File, path: Path, wanted: [Clip], options: Cut) -> l
 }
 
 // Like `output.save`, but a signal to stop removes the unfinished file before it ends the program.
-fn save<E>(out: Path, inputs: [io.Stat], fill: fn(fn([u8]) fails io.Error) fails E | io.Error)
-    fails E | Taken | io.Error {
-  (_, received) = sockets.until_signal([:int, :term, :hup], 5s, () => {
-    output.save(out, inputs, add => fill(bytes => {
+fn save<E>(
+  out: Path,
+  inputs: [io.Stat] = [],
+  is_recording: Bool = false,
+  fill: fn(fn([u8]) fails io.Error) fails E | io.Error,
+) -> io.File? fails E | Taken | io.Error {
+  (file, received) = sockets.until_signal([:int, :term, :hup], 5s, () => {
+    output.save(out, inputs, is_recording, add => fill(bytes => {
       if not tasks.yield_now() { fail io.error(out, :canceled) }
       add(bytes)
     }))
   })
 
   if received is some(signal) { Signals.exit_with_signal(signal) }
+  file
 }
 
 // A save clears the hidden file that a killed one left behind, so that can't be an input.
@@ -327,7 +328,7 @@ fn main() -> u8 {
     return match e {
       BadRequest(request) => report(2, request.message)
       Refusal(refusal) => report(if refusal is :no_clips { 2 } else { 1 }, refusal.message())
-      Taken(taken) => report(1, taken.message)
+      Taken(taken) => report(1, taken.message())
       Damage(damage) => report(1, "can't read the input: {damage.message}")
       TooLarge(_) => report(1, "the result would be too large for the container")
       io.Error(error) => report(1, "{error}")

@@ -170,7 +170,7 @@ test "a command that's told to stop leaves the files as they were, or finished" 
   with_match(() => {
     _ = output_of(command)
     finished = all_files()
-    for operation in 1..=50 {
+    for operation in 1..=100 {
       write_file("clip", "old")
       before = all_files()
       process = scenarios.start_command(command)
@@ -1089,8 +1089,10 @@ fn count_harmful_moments<T>(
   var count = 0
   for operation in 1..=150 {
     prepare()
+
+    // If `change` has to wait its turn, the pause must end before a rename's limit of 30 s.
     (result, changed) =
-      sim.pause_at_file_operation(operation, 1m, () => run_command(command), _ => change())
+      sim.pause_at_file_operation(operation, 10s, () => run_command(command), _ => change())
     made = changed else {
       expect result.exit_code == 0 and operation > 1
       return count

@@ -1,55 +1,69 @@
-// Saves to --out, unless that has become a file which mustn't be replaced.
+// Saves to --out, unless that's a file which mustn't be replaced.
 import file_details
 import io
-import system { At, Disk }
-import unix { FileInfo }
+import system { At, Disk, OpenFile, OpenMode }
+import tasks
+import unix { FileControl, FileInfo, Metadata }
 
 const buffer_size = 1 << 16
 
+// The bytes of a file that are locked. A lock goes with its file under any name, and ends with its
+// process, however that stops.
+const recorder_byte = 0  // by its recorder, from before it has its name
+const saver_byte = 1     // by the one save that may replace it next
+
 // Why the file at --out has to stay.
-pub table Taken | message: Str {
-  input         | "--out has become the match or the --clips file, so it's left alone"
+pub type Taken = is_input | being_recorded(name: Text)
+
+pub fn Taken.message(self) -> Text {
+  match self {
+    :is_input => "--out has become the match or the --clips file, so it's left alone"
+    :being_recorded(name) => "\"{name}\" is being recorded, so it's left alone"
+  }
 }
 
 data GivenUp {}
 
+// The name that --out led to when the save began, in its open folder.
+type Target { path: Path, name: List<u8>, folder: OpenFile }
+
 // Like `io.save_with`, but it looks at `out` once the new file is on the disk, just before the
 // rename. The library has no place for that, and its sync can take seconds.
 //
-// The caller has to keep `inputs` open, or a new file could be given the identity of one.
-pub fn save<E>(out: Path, inputs: [io.Stat], fill: fn(fn([u8]) fails io.Error) fails E | io.Error)
-    fails E | Taken | io.Error {
+// The caller has to keep `inputs` open, or a new file could be given the identity of one. For a
+// recording, this returns the file unless it's /dev/null, and no save replaces it until it's
+// closed.
+pub fn save<E>(
+  out: Path,
+  inputs: [io.Stat],
+  is_recording: Bool,
+  fill: fn(fn([u8]) fails io.Error) fails E | io.Error,
+) -> io.File? fails E | Taken | io.Error {
+  // This look only saves time, so any other failure can wait for the last one.
+  _ = open_unless_taken(:path(out), :read, out, inputs) catch io.Error(_) { none }
+
   // A save that's given up finds out whether `out` can be saved. Only files and /dev/null can.
   io.save_with(out, _ => fail GivenUp {}) catch GivenUp(_) {}
   if io.stat(out) is some(stat) and stat.kind is not :file {
     fill(_ => {})
-    return
+    return none
   }
 
-  target = file_details.resolve_link(out)
-  name = target.name() else fail io.error(out, :invalid)
-  folder = match Disk.open_to_change(:path(target)) {
-    :ok(handle) => handle
-    :failed(reason) => fail io.error(out, reason)
-  }
-
-  draft = match Disk.draft(folder, name.bytes, :writable, none) {
+  target = target_of(out)
+  draft = match Disk.draft(target.folder, target.name, :writable, none) {
     :ok(handle) => io.File.of(handle, out.display())
     :failed(reason) => fail io.error(out, reason)
   }
 
   {
+    if is_recording and Disk.lock(draft.handle, recorder_byte, 1, :exclusive) is :failed(reason) {
+      fail draft.error(reason)
+    }
+
     write(draft, fill)
     draft.sync()
-
-    // These differ if a link or a folder has changed meanwhile. It's the second that's replaced.
-    fail_if_taken(:path(out), out, inputs)
-    fail_if_taken(:in_parent(folder.id(), target), out, inputs)
-    match Disk.publish(draft.handle, even_if_canceled: false, stays_open: false) {
-      :done => {}
-      :failed(reason) => fail io.error(out, reason)
-      :canceled => fail io.error(out, :canceled)
-      else => fail io.error(out, :other)
+    while not target.try_to_replace(draft, out, inputs, stays_open: is_recording) {
+      if tasks.sleep(1ms) is not :woke { fail draft.error(:canceled) }
     }
   } catch e {
     _ = Disk.unlink(draft.handle)
@@ -58,8 +72,20 @@ pub fn save<E>(out: Path, inputs: [io.Stat], fill: fn(fn([u8]) fails io.Error) f
   }
 
   // Some disks can't sync a folder, and nor can a user who may not read it.
-  if Disk.sync(folder, whole: true) is :failed(reason) and reason is not :invalid | :unsupported {
-    fail io.error(out, reason)
+  if Disk.sync(target.folder, whole: true) is :failed(reason)
+      and reason is not :invalid | :unsupported {
+    fail draft.error(reason)
+  }
+
+  if is_recording { draft } else { none }
+}
+
+fn target_of(out: Path) -> Target fails io.Error {
+  path = file_details.resolve_link(out)
+  name = path.name() else fail io.error(out, :invalid)
+  match Disk.open_to_change(:path(path)) {
+    :ok(folder) => Target { path, name: name.bytes, folder }
+    :failed(reason) => fail io.error(out, reason)
   }
 }
 
@@ -81,14 +107,75 @@ fn write<E>(file: io.File, fill: fn(fn([u8]) fails io.Error) fails E | io.Error)
   file.write_at(written, buffer)
 }
 
-fn fail_if_taken(at: At, out: Path, inputs: [io.Stat]) fails Taken | io.Error {
-  match FileInfo.stat(at, follow: true) {
-    :ok(found) => if inputs.any(
-      input => input.device == found.device and input.inode == found.inode
-    ) {
-      fail Taken.input
+// Gives the draft this name, or returns false if another save is in the way. Saves take turns at a
+// file that's there, and take a free name only while it's free. So none replaces a recording that
+// has come since its look.
+fn Target.try_to_replace(
+  self,
+  draft: io.File,
+  out: Path,
+  inputs: [io.Stat],
+  stays_open: Bool,
+) -> Bool fails Taken | io.Error {
+  // These two differ if a link or a folder has changed since the save began.
+  at: At = :in_parent(@folder.id(), @path)
+  _ = open_unless_taken(:path(out), :read, out, inputs)
+  replaced = open_unless_taken(at, :write, out, inputs)
+
+  // Where there's no lock to be had, or no name for the draft, the look has to be enough.
+  if replaced is some(file) {
+    if Disk.lock(file.handle, saver_byte, 1, :exclusive) is :failed(:busy) { return false }
+    held = file_details.metadata_of(file)
+    if not (metadata_at(at, out) is some(named) and named.is_same_file(held)) { return false }
+  } else if FileInfo.real_path_of(draft.handle) is :ok(path) {
+    from = system.raw_name_bytes(path.cut_last('/').1 else path)
+    match FileControl.rename_new_in(@folder, from, @folder, @name) {
+      :done => return true
+      :failed(:exists) => if (metadata_at(at, out)?.kind else :file) is :file { return false }
+      :failed(reason) => fail draft.error(reason)
     }
-    :failed(:missing) => {}
+  }
+
+  match Disk.publish(draft.handle, even_if_canceled: false, stays_open) {
+    :done => true
+    :failed(reason) => fail draft.error(reason)
+    :canceled => fail draft.error(:canceled)
+    :timed_out => fail draft.error(:busy)
+    else => fail draft.error(:other)
+  }
+}
+
+// Returns none unless there's a regular file. If it can't be opened to read or to write as asked,
+// the other will do.
+fn open_unless_taken(at: At, mode: OpenMode, out: Path, inputs: [io.Stat]) -> io.File?
+    fails Taken | io.Error {
+  if metadata_at(at, out)?.kind != :file { return none }
+
+  var answer = Disk.open(at, mode, :default)
+  if answer is :failed(_) {
+    answer = Disk.open(at, if mode is :read { :write } else { :read }, :default)
+  }
+
+  file = match take answer {
+    :ok(handle) => io.File.of(handle, out.display())
+    :failed(:missing) => return none
+    :failed(reason) => fail io.error(out, reason)
+  }
+
+  stat = file.stat()
+  if inputs.any(input => input.is_same_file(stat)) { fail Taken.is_input }
+  match Disk.is_locked(file.handle, recorder_byte, 1) {
+    :locked => fail Taken.being_recorded(out.display())
+    :unlocked | :failed(:unsupported) => file  // No recorder starts on a disk without locks.
+    :failed(reason) => fail file.error(reason)
+  }
+}
+
+// A link is followed from a path, and not from an open folder, as by `Disk.open`.
+fn metadata_at(at: At, out: Path) -> Metadata? fails io.Error {
+  match FileInfo.stat(at, follow: at is :path(_)) {
+    :ok(metadata) => metadata
+    :failed(:missing) => none
     :failed(reason) => fail io.error(out, reason)
   }
 }
