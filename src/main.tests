@@ -1261,3 +1261,15 @@ test "a recording that begins at any moment of another command isn't replaced" w
     expect losses == 0
   })
 }
+
+const lost_recording = "cutter: \"match\" was removed or replaced while it was being recorded, so the recording is lost\n"
+
+test "a recorder whose file is removed stops at its next second" with scenarios {
+  with_tool(() => {
+    recorder = scenarios.start_command("generate -o match --length 14 --live --speed 1")
+    scenarios.wait(2500ms)
+    main_host().run_function(() => io.remove("match"))
+    expect recorder.wait_for_exit(600ms) == 1
+    expect recorder.stdout() == "" and recorder.stderr() == lost_recording
+  })
+}
