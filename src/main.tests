@@ -1273,3 +1273,40 @@ test "a recorder whose file is removed stops at its next second" with scenarios 
     expect recorder.stdout() == "" and recorder.stderr() == lost_recording
   })
 }
+
+type Fate = removed | replaced | moved | moved_and_removed | moved_by_link
+
+test "a recorder prints a wicket only while its file has a name" with scenarios {
+  fate = each(Fate.all)
+  count = each(1, 9, 13)
+  with_tool(() => {
+    wickets = output_of("generate -o whole --length 14 --live")
+    _ = output_of("generate -o other --length 14 --live --seed 2")
+    other = bytes_of("other")
+    recorder = scenarios.start_command("generate -o match --length 14 --live --speed 1")
+    scenarios.wait(1s * count + 500ms)
+    printed = recorder.stdout()
+    main_host().run_function(() => match fate {
+      :removed => io.remove("match")
+      :replaced => io.rename("other", "match")
+      :moved => io.rename("match", "moved")
+      :moved_and_removed => {
+        io.rename("match", "moved")
+        io.remove("moved")
+      }
+      :moved_by_link => {
+        file_details.make_hard_link("match", at: "moved")
+        io.remove("match")
+      }
+    })
+
+    if fate is :moved | :moved_by_link {
+      expect recorder.wait_for_exit(1m) == 0 and recorder.stderr() == ""
+      expect recorder.stdout() == wickets and bytes_of("moved") == bytes_of("whole")
+    } else {
+      expect recorder.wait_for_exit(600ms) == 1 and recorder.stderr() == lost_recording
+      expect recorder.stdout() == printed
+      expect read_file_bytes("match") == if fate is :replaced { other } else { none }
+    }
+  })
+}

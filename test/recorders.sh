@@ -46,6 +46,23 @@ kill -KILL "$recorder"
 wait "$recorder" 2> /dev/null || true
 "$PROGRAM" cut plain 1-2 -o match
 
+# A recorder goes on if its file is moved, and stops with one plain line if it's removed or replaced.
+for loss in 'rm moved' 'mv match moved'; do
+  start_recorder recording
+  mv recording moved
+  size=$(wc -c < moved)
+  until [ "$(wc -c < moved)" -gt $((size + 30000)) ]; do
+    kill -0 "$recorder"
+    sleep 0.01
+  done
+
+  $loss
+  code=0
+  wait "$recorder" || code=$?
+  [ "$code" = 1 ] && [ "$(wc -l < recorder.err)" = 1 ] && grep -q 'removed or replaced' recorder.err ||
+    fail "after $loss: exit code $code $(cat recorder.err)"
+done
+
 # A cut saves where its --out led when it began, so that's where it has to look.
 "$PROGRAM" generate --live --length 3 -o whole > /dev/null
 "$PROGRAM" generate --live --length 3 --until 1 -o growing > /dev/null
