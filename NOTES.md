@@ -71,8 +71,9 @@
   file with that byte locked counts as being recorded. One that this user can neither read nor write
   isn't replaced, since it might be.
 - A signal, a kill, a full disk or a failure to print a wicket leaves an unfinished match.
-- A recorder whose file is overwritten in place stops with 1. One whose file is moved, removed or
-  replaced by name goes on writing the file that it began.
+- A recorder whose file is overwritten in place, removed or replaced stops at its next second with 1,
+  and prints no more wickets. One whose file is moved goes on, even if another file takes the old name.
+  A file that still has a hard link counts as moved, and one that goes to another disk as removed.
 - A second that's only partly written is ignored, unless its header or its tables are all there and
   are damaged. A file with no whole second is refused as cut short, even with `--wait`.
 - Bytes after the last second of a finished match are damage.

@@ -13,7 +13,7 @@ import ./generator { ByteSupply, Wicket }
 import ./highlight { Refusal }
 import ./live
 import ./options { Command, Cut, Generate }
-import ./output { Taken }
+import ./output { Lost, Taken }
 import ./recording { Damage, Recording }
 import ./runs { TooLarge }
 import ./seconds { second_ms }
@@ -79,10 +79,16 @@ fn record(options: Generate, recording: Recording, wickets: [Wicket], take suppl
       file.write_at(before.end, block)
     }
 
+    if growing is some(file) { output.fail_if_lost(file) }
     print_wickets(wickets, after: index * second_ms, up_to: played)
   }
 
-  if growing is some(file) { file.sync() }
+  if growing is some(file) {
+    file.sync() catch e {
+      output.fail_if_lost(file)
+      fail e
+    }
+  }
 }
 
 // Prints the wickets whose ranges end between two times.
@@ -329,6 +335,7 @@ fn main() -> u8 {
       BadRequest(request) => report(2, request.message)
       Refusal(refusal) => report(if refusal is :no_clips { 2 } else { 1 }, refusal.message())
       Taken(taken) => report(1, taken.message())
+      Lost(lost) => report(1, lost.message())
       Damage(damage) => report(1, "can't read the input: {damage.message}")
       TooLarge(_) => report(1, "the result would be too large for the container")
       io.Error(error) => report(1, "{error}")

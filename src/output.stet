@@ -22,6 +22,13 @@ pub fn Taken.message(self) -> Text {
   }
 }
 
+// Another program has taken a recording's last name.
+pub data Lost { name: Text }
+
+pub fn Lost.message(self) -> Text {
+  "\"{@name}\" was removed or replaced while it was being recorded, so the recording is lost"
+}
+
 data GivenUp {}
 
 // The name that --out led to when the save began, in its open folder.
@@ -78,6 +85,14 @@ pub fn save<E>(
   }
 
   if is_recording { draft } else { none }
+}
+
+// A recording that has only been moved still has a name.
+pub fn fail_if_lost(recording: io.File) fails Lost | io.Error {
+  if file_details.metadata_of(recording).links == 0 {
+    _ = Disk.close(recording.handle)  // If it were dropped, the library would add its own warning.
+    fail Lost { name: recording.name }
+  }
 }
 
 fn target_of(out: Path) -> Target fails io.Error {
