@@ -1,9 +1,7 @@
 # Notes
 
 ## Open questions
-- **What should `--after` do where a live match hasn't been recorded that far?** The ticket stops a
-  clip at the match's end, but an unfinished match hasn't ended. Stopping where the recorder has got
-  to would break rules 8 and 12, so the cut is refused as not recorded yet, or waits with `--wait`.
+None.
 
 ## Rules that must always hold
 1. Every clip's stored picture begins at the last keyframe at or before the start that I asked for.
@@ -32,7 +30,7 @@
 - A cut with no range exits with 2, whatever state the match is in.
 - A range that runs past the end of a finished match is refused, and so are an empty `--languages`
   and a file whose tracks share bytes.
-- Samples have no checksums, and memory has no limit, since matches come from our own recorder.
+- Samples have no checksums, and neither memory nor a cut's size has a limit.
 - Ranges may overlap or repeat. Each is stored in full, and none are merged or sorted.
 - `--before` and `--after` move the start and the end of every range, and rule 1 goes by the moved
   start. They take a time of any length, even one that's too long for a range.

@@ -1127,6 +1127,19 @@ test "an input that's moved to --out is safe until the highlight's own rename" w
   })
 }
 
+test "a change to the permissions of --out during a cut is undone" with scenarios {
+  mode = each(0o400, 0o200, 0o600)
+  while_recording(() => {
+    before = main_host().run_function(() => file_details.metadata("clip", follow: true)?.mode)
+    process = scenarios.start_command("cut match 1-3 --wait 1:00 -o clip")
+    scenarios.wait(100ms)
+    main_host().run_function(() => file_details.chmod("clip", mode))
+    expect process.wait_for_exit(1m) == 0 and process.stderr() == ""
+    expect main_host().run_function(() => file_details.metadata("clip", follow: true)?.mode)
+      == before
+  })
+}
+
 // ## Recordings in progress
 
 test "a second recorder doesn't take the first one's name" with scenarios {
@@ -1218,6 +1231,15 @@ test "a recording can be replaced once its recorder has stopped" with scenarios 
 
     for name in ["match", "expected"] { _ = output_of("{saver} {name}") }
     expect bytes_of("match") == bytes_of("expected")
+  })
+}
+
+test "a recording that --until has stopped can be recorded over" with scenarios {
+  options = "--live --length 30.5 --languages ur --seed 7"
+  with_tool(() => {
+    expect output_of("generate --live --speed 1 --until 1 -o g") == ""
+    expect output_of("generate {options} -o g") == output_of("generate {options} -o expected")
+    expect bytes_of("g") == bytes_of("expected")
   })
 }
 
