@@ -44,9 +44,10 @@ None.
 - Bytes of the match that belong to no sample are allowed, and are never copied to a highlight.
 - A highlight's languages come in the order that they're asked for. Naming one twice is refused.
 - An option that's given twice is refused, apart from `--live`, which has no value to lose.
-- `--out` replaces a file that's there, unless it's the match or the `--clips` file. That includes
-  a plain, unread `--clips - < FILE`. If `--out` has become either by the time that the highlight is
-  ready, the cut exits with 1 and leaves it alone.
+- `--out` replaces a file that's there, unless it's being recorded, or is the match or the `--clips`
+  file. That includes a plain, unread `--clips - < FILE`. If `--out` has become one of those by the
+  time that the highlight is ready, the cut exits with 1 and leaves it alone.
+- Commands take turns at replacing a file, so one that's suspended in that instant holds up the others.
 - Ctrl-C, SIGTERM or SIGHUP stops a command and removes its unfinished file, unless that's a live
   match with a whole second. That waits until the tables are worked out, for at most 5 s. After
   that, a second Ctrl-C, `kill -9` or a power cut, a hidden `.NAME.….saving~` may stay beside
