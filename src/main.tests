@@ -1332,3 +1332,97 @@ test "a recorder prints a wicket only while its file has a name" with scenarios 
     }
   })
 }
+
+// ## What must never change
+
+// Returns a file's size and its CRC-32.
+fn fingerprint(path: Str) -> (Int, u32) {
+  bytes = bytes_of(path)
+  (bytes.size, crc.crc32(0, bytes))
+}
+
+test "the same options give the same bytes as they always have" with scenarios {
+  options = "--length 20 --languages en,hi,ta,ur,ben --seed 5"
+  with_tool(() => {
+    _ = output_of("generate {options} -o plain.crk")
+    expect fingerprint("plain.crk") == (247_772, 0xeca7b27c)
+
+    expect output_of("generate --live --until 12 {options} -o live.crk").lines()
+      == ["0:00:00.000-0:00:08.406  # wicket 1, caught", "0:00:00.000-0:00:10.092  # wicket 2, lbw"]
+    expect fingerprint("live.crk") == (156_177, 0xc6abaec1)
+
+    write_file(
+      "list.txt",
+      "# morning session\r0-0.001  # first ball\r\n\n 4.5 - 10 # overlaps the range before\r",
+    )
+    expect output_of("cut live.crk 9-12 --clips list.txt --languages ben,ur -o three.crk") == ""
+    expect fingerprint("three.crk") == (92_455, 0x146479aa)
+
+    before = all_files()
+    yet = "isn't recorded yet: the match has reached 0:00:12.000"
+    expect run_command("cut live.crk 9-12 --after 0.001 -o three.crk")
+      == refusal("the play after 0:00:09.000-0:00:12.000 {yet}")
+    expect run_command("cut live.crk 9-15 --wait 1:00 --languages fr -o three.crk")
+      == refusal("there's no commentary in fr, only in en, hi, ta, ur, ben")
+    expect run_command("cut live.crk --clips list.txt -o ./list.txt")
+      == refusal("--out is the --clips file", exit_code: 2)
+    expect run_command("cut three.crk 1-2 -o ./three.crk")
+      == refusal("--out is the file that's being cut", exit_code: 2)
+    expect run_command("cut list.txt 1-2 -o three.crk")
+      == refusal("can't read the input: it isn't a match or a highlight file")
+    expect all_files() == before
+
+    expect output_of("info three.crk").lines() == [
+      "plays for 0:00:08.501",
+      "",
+      "track     rate  samples  keyframes  chunks  bytes",
+      "picture  90000      258          8      12  51346",
+      "ben      48000      402        402      11  22318",
+      "ur        8000      426        426      10  17791",
+      "",
+      "edit  plays at                 hidden lead-in",
+      "   1  0:00:00.000-0:00:03.000         1400 ms",
+      "   2  0:00:03.000-0:00:03.001            0 ms",
+      "   3  0:00:03.001-0:00:08.501          500 ms",
+    ]
+  })
+}
+
+test "a cut with two mistakes is refused for the one that's looked for first" with scenarios {
+  hidden = ".k.af63e64c8601fd8a.saving~"
+  hidden_list = ".l.af63e64c8601fd8a.saving~"
+  rename = "is named like an unfinished save, which the next save deletes: rename it"
+  backwards = "isn't a range: it has to end after it starts"
+  with_match(() => {
+    for name in [hidden, hidden_list, "bad"] { write_file(name, "2-1\n") }
+    write_file("empty", "")
+    before = all_files()
+
+    // Each has its own mistake, and that of a later line.
+    for (arguments, exit_code, message) in [
+      ("{hidden} --clips {hidden_list} -o clip", 2, "\"{hidden}\" {rename}"),
+      ("match 2-1 --clips {hidden_list} -o clip", 2, "\"{hidden_list}\" {rename}"),
+      ("match 2-1 --clips absent -o clip", 2, "\"2-1\" {backwards}"),
+      ("match --clips absent -o match", 1, "\"absent\": no such file or folder"),
+      ("match --clips bad -o bad", 2, "--out is the --clips file"),
+      ("match --clips bad -o match", 2, "line 1 of --clips {backwards}"),
+      ("match --clips empty -o match", 2, "there are no ranges to cut"),
+      ("empty 1-2 -o empty", 2, "--out is the file that's being cut"),
+      ("absent 1-2 -o nowhere/clip", 1, "\"absent\": no such file or folder"),
+      ("empty 1-2 -o nowhere/clip", 1, "\"nowhere/clip\": no such file or folder"),
+    ] {
+      expect run_command("cut {arguments}") == refusal(message, exit_code)
+    }
+
+    expect all_files() == before
+  })
+}
+
+test "a cut refuses a device unread, but info looks at it" with scenarios {
+  with_tool(() => {
+    expect run_command("cut /dev/null 1-2 -o clip")
+      == refusal("\"/dev/null\": the path or the operation is invalid")
+    expect run_command("info /dev/null")
+      == refusal("can't read the input: it isn't a match or a highlight file")
+  })
+}
