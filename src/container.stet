@@ -6,7 +6,7 @@ import ./live { Place }
 import ./recording { Damage, Recording }
 import ./runs { Total }
 import ./spans { Span, origins_of }
-import ./tables
+import ./table_format
 
 const magic = "CRICKET1"
 const copy_block_size = 1 << 18
@@ -76,7 +76,7 @@ fn emit(bytes: [u8], add: fn([u8]) fails io.Error, edit written: ProofOnly<List<
 fn table_section(recording: Recording) -> List<u8> {
   claim result == table_bytes(recording)
 
-  bytes = tables.encode(recording)
+  bytes = table_format.encode(recording)
   section_header(:tables, section_header_size + bytes.size) + bytes
 }
 
@@ -126,7 +126,7 @@ pub fn Source.read(file: io.File) -> Source fails Damage | io.Error {
 
   (index, samples) = if first.kind is :tables { (first, second) } else { (second, first) }
   bytes = read_bytes(file, index.start + section_header_size, index.size - section_header_size)
-  Source { file, data_start: samples.start, recording: tables.decode(bytes, samples.size) }
+  Source { file, data_start: samples.start, recording: table_format.decode(bytes, samples.size) }
 }
 
 // A live match's offsets count from the start of its file, as if all of it were the data section.
@@ -225,8 +225,8 @@ spec fn file_bytes(recording: Recording, samples: [u8], tables_first: Bool) -> [
 }
 
 spec fn table_bytes(recording: Recording) -> [u8] {
-  header_bytes(:tables, section_header_size + tables.encoding(recording).size)
-    + tables.encoding(recording)
+  header_bytes(:tables, section_header_size + table_format.encoding(recording).size)
+    + table_format.encoding(recording)
 }
 
 spec fn header_bytes(kind: Kind, size: Int) -> [u8] { kind.tag.bytes + big_endian_bytes(size, 8) }
@@ -238,7 +238,7 @@ spec fn Source.bytes_at(self, offsets: [Int], contents: [u8]) -> [u8] {
 
 // Whether the file has these tables, and a data section of their size at `data_start`.
 spec fn is_file_for(contents: [u8], recording: Recording, data_start: Int) -> Bool {
-  tables_size = section_header_size + tables.encoding(recording).size
+  tables_size = section_header_size + table_format.encoding(recording).size
   tables_start = if data_start == magic.size {
     magic.size + recording.data_size
   } else {
@@ -251,7 +251,7 @@ spec fn is_file_for(contents: [u8], recording: Recording, data_start: Int) -> Bo
     and has_section(contents, data_start, :samples, recording.data_size)
     and has_section(contents, tables_start, :tables, tables_size)
     and contents[tables_start + section_header_size..tables_start + tables_size]
-      == tables.encoding(recording)
+      == table_format.encoding(recording)
 }
 
 spec fn has_section(contents: [u8], start: Int, kind: Kind, size: Int) -> Bool {

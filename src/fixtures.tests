@@ -4,7 +4,7 @@ import ./chunks { Chunks }
 import ./recording { Recording, Role, Track }
 import ./runs { Runs }
 import ./samples { Samples }
-import ./tables
+import ./table_format
 
 pub fn table_of(items: [Int]) -> Runs {
   var table = Runs()
@@ -55,7 +55,7 @@ pub fn odd_recording(edit rng: Rng, length: Int) -> Recording {
 pub fn odd_file(edit rng: Rng, length: Int) -> List<u8> {
   recording = odd_recording(edit rng, length)
   data = section("DATA", rng.bytes(recording.sample_bytes()))
-  index = section("TABL", tables.encode(recording))
+  index = section("TABL", table_format.encode(recording))
   concat(["CRICKET1", if rng.chance(0.5) { data + index } else { index + data }])
 }
 

@@ -3,7 +3,7 @@ import random
 import ./fixtures { six_sample_track, table_of, two_track_recording }
 import ./generator
 import ./summary
-import ./tables
+import ./table_format
 
 fn silent() -> Recording {
   Recording.of(table_of([700]), [six_sample_track(:picture)], 57)
@@ -73,12 +73,12 @@ test "a clip that runs past the end is refused without its extra play" {
 
 // The checksum hides most damage from the checks behind it, so this test mends it.
 test "tables that are wrong in one byte are refused, or else cut without a panic" {
-  sound = tables.encode(two_track_recording())
+  sound = table_format.encode(two_track_recording())
   for at in 4..sound.size {
     for byte in 0..256 {
       var bytes = copy sound[4..]
       bytes[at - 4] = u8(byte)
-      source = tables.decode(concat([crc.crc32(0, bytes).be_bytes(), bytes]), 102) catch _ {
+      source = table_format.decode(concat([crc.crc32(0, bytes).be_bytes(), bytes]), 102) catch _ {
         continue
       }
 

@@ -5,7 +5,7 @@ import ./container { Source }
 import ./recording { Damage }
 import ./runs { TooLarge, Total }
 import ./seconds { Channel, Joined, Second, second_ms }
-import ./tables
+import ./table_format
 
 const magic = "CRICLIVE"
 const preamble_size = 16
@@ -53,7 +53,7 @@ pub fn Place.fail_if_overwritten(self, file: io.File) fails io.Error {
 pub fn opening(identity: u64, channels: [Channel]) -> (List<u8>, Place) {
   preamble = concat([magic, identity.be_bytes()])
   var place = Place.after_preamble(preamble)
-  block = place.add_block(:tracks, tables.encode_channels(channels), [])
+  block = place.add_block(:tracks, table_format.encode_channels(channels), [])
   (preamble + block, place)
 }
 
@@ -61,7 +61,7 @@ pub fn opening(identity: u64, channels: [Channel]) -> (List<u8>, Place) {
 pub fn Place.add_second(edit self, second: Second, samples: [u8], is_last: Bool) -> List<u8> {
   require samples.size == second.sample_bytes()
 
-  @add_block(if is_last { :last } else { :play }, tables.encode_second(second), samples)
+  @add_block(if is_last { :last } else { :play }, table_format.encode_second(second), samples)
 }
 
 fn Place.add_block(edit self, kind: Kind, index: [u8], samples: [u8]) -> List<u8> {
@@ -94,7 +94,7 @@ pub fn Reader.open(file: io.File) -> Reader fails Damage | TooLarge | io.Error {
   if block.kind is not :tracks { fail Damage.bad_blocks }
   place.pass_block(block.header, header_size + block.index.size)
 
-  var reader = Reader { file, place, joined: Joined(tables.decode_channels(block.index)) }
+  var reader = Reader { file, place, joined: Joined(table_format.decode_channels(block.index)) }
   reader.catch_up()
   if reader.joined.length == 0 { fail Damage.cut_short }
   reader
@@ -146,7 +146,7 @@ fn Reader.read_second(edit self, file_size: Size) -> Bool fails Damage | TooLarg
 
   block = @place.read_block(@file, file_size) else return false
   if block.kind is :tracks { fail Damage.bad_blocks }
-  second = tables.decode_second(block.index)
+  second = table_format.decode_second(block.index)
   if block.kind is :play and second.length < second_ms { fail Damage.malformed_tables }
 
   samples_start = @place.end + header_size + block.index.size
@@ -229,13 +229,17 @@ spec fn Place.stops_before_samples(self, contents: [u8]) -> Bool {
 // Whether the next second's tables are sound, and announce samples that end at this offset.
 spec fn Place.has_second_up_to(self, offset: Int, contents: [u8]) -> Bool {
   @has_sound_tables(contents)
-    and tables.decode_second(contents[@end + header_size..@tables_end(contents)]) returns second
+    and table_format.decode_second(
+      contents[@end + header_size..@tables_end(contents)]
+    ) returns second
     and offset == @tables_end(contents) + second.sample_bytes()
 }
 
 // Whether the file ends inside the samples that the next second's sound tables announce.
 spec fn Place.stops_in_samples(self, contents: [u8]) -> Bool {
   @has_sound_tables(contents)
-    and tables.decode_second(contents[@end + header_size..@tables_end(contents)]) returns second
+    and table_format.decode_second(
+      contents[@end + header_size..@tables_end(contents)]
+    ) returns second
     and contents.size < @tables_end(contents) + second.sample_bytes()
 }

@@ -1,7 +1,7 @@
 import random
 import ./fixtures { odd_recording, six_sample_track, table_of }
 import ./generator
-import ./tables
+import ./table_format
 
 // Joins a match's first seconds, with no bytes between their samples.
 fn joined(recording: Recording, count: Int) -> Recording {
@@ -29,7 +29,7 @@ type Length = Int where 1 <= it <= 6000
 test "all of a generated match's seconds join into its own tables" (seed: Int, length: Length) {
   var rng = random.new(seed)
   whole = generator.invent_match(edit rng, length, ["en", "hi", "ta", "ur"])
-  expect tables.encode(joined(whole, length.ceil_div(1000))) == tables.encode(whole)
+  expect table_format.encode(joined(whole, length.ceil_div(1000))) == table_format.encode(whole)
 }
 
 test "N seconds hold the samples that begin before N seconds" (seed: Int, length: Length) {
