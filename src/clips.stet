@@ -4,13 +4,13 @@ const digits = ascii_set("0123456789")
 
 pub type Millis = Int where it >= 0
 
-// The part of a recording from `start` up to `end`.
+// The part of a match or a highlight from `start` up to `end`.
 pub data Clip { start: Millis, end: Millis } where start < end
 
 // How much more play to show on each side of a range.
 pub data Extra { before: Millis = 0, after: Millis = 0 }
 
-// Adds the extra play, or as much of it as a recording of this length has.
+// Adds the extra play, or as much of it as a file of this length has.
 pub fn Clip.widened(self, extra: Extra, length: Millis) -> Clip {
   require @end <= length
 

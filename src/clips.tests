@@ -35,7 +35,7 @@ test "a range is two times in order" {
   expect Clip.parse(each("5-5", "6-5")) fails :empty_range
 }
 
-test "extra play stops at the recording's start and end, however long it is" {
+test "extra play stops at the file's start and end, however long it is" {
   clip = Clip { start: 30, end: 60 }
   expect clip.widened(Extra {}, 100) == clip
   expect clip.widened(Extra { before: 29, after: 39 }, 100) == Clip { start: 1, end: 99 }

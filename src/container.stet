@@ -3,7 +3,7 @@ import io
 import ./chunks { section_header_size }
 import ./highlight { Highlight }
 import ./live { Place }
-import ./recording { Damage, Recording }
+import ./tables { Damage, Tables }
 import ./runs { Total }
 import ./spans { Span, origins_of }
 import ./table_format
@@ -18,14 +18,14 @@ table Kind | tag: Str {
 
 // Passes a whole match to `add`, apart from the samples. `add_samples` has to add those.
 pub fn write_match<E>(
-  recording: Recording,
+  tables: Tables,
   add: fn([u8]) fails io.Error,
   add_samples: fn() fails E | io.Error,
 ) fails E | io.Error {
   add(magic)
-  add(section_header(:samples, recording.data_size))
+  add(section_header(:samples, tables.data_size))
   add_samples()
-  add(table_section(recording))
+  add(table_section(tables))
 }
 
 // Passes a whole highlight to `add`. For the claim's sake, it returns all that it has passed.
@@ -34,19 +34,19 @@ pub fn write_highlight(
   planned: Highlight,
   add: fn([u8]) fails io.Error,
 ) -> ProofOnly<List<u8>> fails Damage | io.Error {
-  proved require every span in planned.spans { span.is_inside(source.recording.data_size) }
+  proved require every span in planned.spans { span.is_inside(source.tables.data_size) }
   claim never uses files except [files.read, add]
   claim every contents: List<u8> {
     if succeeds and io.holds(source.file.name, contents) {
       samples = source.bytes_at(origins_of(planned.spans), contents)
-      result == file_bytes(planned.recording, samples, tables_first: true)
+      result == file_bytes(planned.tables, samples, tables_first: true)
     }
   }
 
   var written: ProofOnly<List<u8>> = proof_only([])
   emit(magic, add, edit written)
-  emit(table_section(planned.recording), add, edit written)
-  emit(section_header(:samples, planned.recording.data_size), add, edit written)
+  emit(table_section(planned.tables), add, edit written)
+  emit(section_header(:samples, planned.tables.data_size), add, edit written)
   spec opening = written
   for done, span in planned.spans {
     invariant every contents: List<u8> {
@@ -73,10 +73,10 @@ fn emit(bytes: [u8], add: fn([u8]) fails io.Error, edit written: ProofOnly<List<
   written = proof_only(written + bytes)
 }
 
-fn table_section(recording: Recording) -> List<u8> {
-  claim result == table_bytes(recording)
+fn table_section(tables: Tables) -> List<u8> {
+  claim result == table_bytes(tables)
 
-  bytes = table_format.encode(recording)
+  bytes = table_format.encode(tables)
   section_header(:tables, section_header_size + bytes.size) + bytes
 }
 
@@ -90,7 +90,7 @@ fn section_header(kind: Kind, size: Size) -> List<u8> {
 pub type Source {
   file: read io.File,
   data_start: Int,
-  pub readonly recording: Recording,
+  pub readonly tables: Tables,
   live_place: Place? = none,  // For a live match, where the seconds that were read end.
 }
 
@@ -101,23 +101,23 @@ pub fn Source.read(file: io.File) -> Source fails Damage | io.Error {
   claim every contents: List<u8> {
     if succeeds and io.holds(file.name, contents) {
       result.file.name == file.name
-        and has_section(contents, result.data_start, :samples, result.recording.data_size)
+        and has_section(contents, result.data_start, :samples, result.tables.data_size)
     }
   }
 
   // A sound file is never refused, and gives the tables and the samples that were written to it.
   claim every contents: List<u8> {
-    every recording: Recording {
+    every tables: Tables {
       every data_start: Int {
-        if io.holds(file.name, contents) and is_file_for(contents, recording, data_start) {
+        if io.holds(file.name, contents) and is_file_for(contents, tables, data_start) {
           fails io.Error
-            or (succeeds and result.recording == recording and result.data_start == data_start)
+            or (succeeds and result.tables == tables and result.data_start == data_start)
         }
       }
     }
   }
 
-  if file.read_exact(0, magic.size) != magic.bytes { fail Damage.not_a_recording }
+  if file.read_exact(0, magic.size) != magic.bytes { fail Damage.unknown_format }
   first = read_section(file, magic.size)
   second = read_section(file, first.start + first.size)
   if first.kind == second.kind or second.start + second.size != file.size() {
@@ -126,12 +126,12 @@ pub fn Source.read(file: io.File) -> Source fails Damage | io.Error {
 
   (index, samples) = if first.kind is :tables { (first, second) } else { (second, first) }
   bytes = read_bytes(file, index.start + section_header_size, index.size - section_header_size)
-  Source { file, data_start: samples.start, recording: table_format.decode(bytes, samples.size) }
+  Source { file, data_start: samples.start, tables: table_format.decode(bytes, samples.size) }
 }
 
 // A live match's offsets count from the start of its file, as if all of it were the data section.
-pub fn Source.of_live(file: io.File, take recording: Recording, take place: Place) -> Source {
-  Source { file, data_start: 0, recording, live_place: place }
+pub fn Source.of_live(file: io.File, take tables: Tables, take place: Place) -> Source {
+  Source { file, data_start: 0, tables, live_place: place }
 }
 
 // Passes some bytes of the data section to `add`, a block at a time.
@@ -215,18 +215,18 @@ pub fn read_bytes(file: io.File, at: Int, size: Int) -> List<u8> fails Damage | 
 
 // ## What a file's bytes are, for the claims
 
-spec fn file_bytes(recording: Recording, samples: [u8], tables_first: Bool) -> [u8] {
-  data = header_bytes(:samples, recording.data_size) + samples
+spec fn file_bytes(tables: Tables, samples: [u8], tables_first: Bool) -> [u8] {
+  data = header_bytes(:samples, tables.data_size) + samples
   if tables_first {
-    magic.bytes + table_bytes(recording) + data
+    magic.bytes + table_bytes(tables) + data
   } else {
-    magic.bytes + data + table_bytes(recording)
+    magic.bytes + data + table_bytes(tables)
   }
 }
 
-spec fn table_bytes(recording: Recording) -> [u8] {
-  header_bytes(:tables, section_header_size + table_format.encoding(recording).size)
-    + table_format.encoding(recording)
+spec fn table_bytes(tables: Tables) -> [u8] {
+  header_bytes(:tables, section_header_size + table_format.encoding(tables).size)
+    + table_format.encoding(tables)
 }
 
 spec fn header_bytes(kind: Kind, size: Int) -> [u8] { kind.tag.bytes + big_endian_bytes(size, 8) }
@@ -237,21 +237,17 @@ spec fn Source.bytes_at(self, offsets: [Int], contents: [u8]) -> [u8] {
 }
 
 // Whether the file has these tables, and a data section of their size at `data_start`.
-spec fn is_file_for(contents: [u8], recording: Recording, data_start: Int) -> Bool {
-  tables_size = section_header_size + table_format.encoding(recording).size
-  tables_start = if data_start == magic.size {
-    magic.size + recording.data_size
-  } else {
-    magic.size
-  }
+spec fn is_file_for(contents: [u8], tables: Tables, data_start: Int) -> Bool {
+  tables_size = section_header_size + table_format.encoding(tables).size
+  tables_start = if data_start == magic.size { magic.size + tables.data_size } else { magic.size }
 
   contents.starts_with(magic)
-    and contents.size == magic.size + tables_size + recording.data_size
+    and contents.size == magic.size + tables_size + tables.data_size
     and (data_start == magic.size or data_start == magic.size + tables_size)
-    and has_section(contents, data_start, :samples, recording.data_size)
+    and has_section(contents, data_start, :samples, tables.data_size)
     and has_section(contents, tables_start, :tables, tables_size)
     and contents[tables_start + section_header_size..tables_start + tables_size]
-      == table_format.encoding(recording)
+      == table_format.encoding(tables)
 }
 
 spec fn has_section(contents: [u8], start: Int, kind: Kind, size: Int) -> Bool {
@@ -263,11 +259,11 @@ spec fn has_section(contents: [u8], start: Int, kind: Kind, size: Int) -> Bool {
 }
 
 // What's written is what's read.
-pub proof fn written_file_is_readable(recording: Recording, samples: [u8], tables_first: Bool) {
-  require recording.data_size == section_header_size + samples.size
+pub proof fn written_file_is_readable(tables: Tables, samples: [u8], tables_first: Bool) {
+  require tables.data_size == section_header_size + samples.size
 
-  spec contents = file_bytes(recording, samples, tables_first)
-  spec data_start = magic.size + if tables_first { table_bytes(recording).size } else { 0 }
-  claim is_file_for(contents, recording, data_start)
-  claim contents[data_start + section_header_size..data_start + recording.data_size] == samples
+  spec contents = file_bytes(tables, samples, tables_first)
+  spec data_start = magic.size + if tables_first { table_bytes(tables).size } else { 0 }
+  claim is_file_for(contents, tables, data_start)
+  claim contents[data_start + section_header_size..data_start + tables.data_size] == samples
 }

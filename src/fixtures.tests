@@ -1,7 +1,7 @@
 // Small values that several files of tests share.
 import random { Rng }
 import ./chunks { Chunks }
-import ./recording { Recording, Role, Track }
+import ./tables { Tables, Role, Track }
 import ./runs { Runs }
 import ./samples { Samples }
 import ./table_format
@@ -26,15 +26,15 @@ pub fn six_sample_track(role: Role, offset: Int = 12) -> Track {
 }
 
 // A picture and then a commentary, in a data section of 102 bytes.
-pub fn two_track_recording() -> Recording {
+pub fn two_track_tables() -> Tables {
   tracks = [six_sample_track(:picture), six_sample_track(:commentary("en"), offset: 57)]
-  Recording.of(table_of([700]), copy tracks, 102)
+  Tables.of(table_of([700]), copy tracks, 102)
 }
 
 // Returns tables that are far less regular than a generated match's. They have a picture, en and
 // hi, and last for `length` ms. The clocks are odd, the commentary has keyframes, and the chunks
 // are badly interleaved, with unused bytes before, between and after them.
-pub fn odd_recording(edit rng: Rng, length: Int) -> Recording {
+pub fn odd_tables(edit rng: Rng, length: Int) -> Tables {
   roles: List<Role> = [:picture, :commentary("en"), :commentary("hi")]
   rates = roles.map(_ => rng.choice([1, 7, 25, 999, 1000, 44_100, 0xffff_ffff]) else never)
   all_samples = rates.map(rate => odd_samples(edit rng, rate, length))
@@ -47,15 +47,15 @@ pub fn odd_recording(edit rng: Rng, length: Int) -> Recording {
     edit_starts: [0],
   })
 
-  Recording.of(table_of([length]), tracks, data_size)
+  Tables.of(table_of([length]), tracks, data_size)
 }
 
-// Returns a file for an odd recording, with its tables first or last. Even its unused bytes are
+// Returns a file for odd tables, which come first or last. Even its unused bytes are
 // random, so a cut that takes one in place of a sample's is noticed.
 pub fn odd_file(edit rng: Rng, length: Int) -> List<u8> {
-  recording = odd_recording(edit rng, length)
-  data = section("DATA", rng.bytes(recording.sample_bytes()))
-  index = section("TABL", table_format.encode(recording))
+  tables = odd_tables(edit rng, length)
+  data = section("DATA", rng.bytes(tables.sample_bytes()))
+  index = section("TABL", table_format.encode(tables))
   concat(["CRICKET1", if rng.chance(0.5) { data + index } else { index + data }])
 }
 

@@ -3,7 +3,7 @@ import crc
 import random { Rng }
 import ./chunks { Layout }
 import ./clips { Clip }
-import ./recording { Language, Rate, Recording, Role, Track }
+import ./tables { Language, Rate, Tables, Role, Track }
 import ./runs { Positive, Runs, TooLarge }
 import ./samples { Samples }
 
@@ -29,7 +29,7 @@ const dismissals: List<Text> = ["bowled", "caught", "caught behind", "lbw", "run
 pub data Wicket { clip: Clip, dismissal: Text }
 
 // `length` is in milliseconds. The languages have to be distinct.
-pub fn invent_match(edit rng: Rng, length: Positive, languages: [Language]) -> Recording
+pub fn invent_match(edit rng: Rng, length: Positive, languages: [Language]) -> Tables
     fails TooLarge {
   var feeds: List<Feed> = [invent_picture(edit rng, length)]
   for index, language in languages {
@@ -45,7 +45,7 @@ pub fn invent_match(edit rng: Rng, length: Positive, languages: [Language]) -> R
     tracks.push(Track { role, rate, samples, chunks: layout.tracks[index], edit_starts: [0] })
   }
 
-  Recording.of(edit_lengths, tracks, layout.section_size) catch damage {
+  Tables.of(edit_lengths, tracks, layout.section_size) catch damage {
     panic("an invented match is sound, but {damage.message}")
   }
 }

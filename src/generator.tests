@@ -2,10 +2,10 @@ type Length = Int where 1 <= it <= 20_000
 
 test "a match of any length has sound tables, and wickets inside it" (seed: Int, length: Length) {
   var rng = random.new(seed)
-  recording = invent_match(edit rng, length, ["en", "hi", "ta", "bn", "ur"])
-  expect recording.length() == length
-  expect recording.tracks.map(track => track.rate) == [90_000, 48_000, 44_100, 32_000, 8000, 48_000]
-  expect recording.data_size == 12 + recording.tracks.sum(track => track.samples.sizes.total)
+  tables = invent_match(edit rng, length, ["en", "hi", "ta", "bn", "ur"])
+  expect tables.length() == length
+  expect tables.tracks.map(track => track.rate) == [90_000, 48_000, 44_100, 32_000, 8000, 48_000]
+  expect tables.data_size == 12 + tables.tracks.sum(track => track.samples.sizes.total)
   expect invent_wickets(edit rng, length).all(wicket => wicket.clip.end <= length)
 }
 

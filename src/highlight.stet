@@ -2,13 +2,13 @@
 import ./chunks { Layout, section_header_size }
 import ./clips { Clip, Extra, format_time }
 import ./pieces { Piece, play_all }
-import ./recording { Language, Recording, Track }
+import ./tables { Language, Tables, Track }
 import ./runs { Runs, TooLarge, Total }
 import ./spans { Span, are_copies, lay_out, origins_of }
 import ./splice { Spliced, Stored, is_splice, splice }
 
 pub data Highlight {
-  recording: Recording,
+  tables: Tables,
   spans: List<Span>,
   shown: ProofOnly<List<Clip>>,           // For each clip, its range with the extra play.
   pieces: ProofOnly<List<Piece>>,         // For each edit, what it shows of the source.
@@ -38,7 +38,7 @@ pub fn Refusal.message(self) -> Text {
 
 // The languages have to be distinct.
 pub fn plan(
-  source: Recording,
+  source: Tables,
   clips: [Clip],
   languages: [Language],
   extra: Extra = Extra {},
@@ -50,7 +50,7 @@ pub fn plan(
 
   // It has the picture, and then just the languages that were asked for.
   claim if succeeds {
-    tracks = result.recording.tracks
+    tracks = result.tables.tracks
     tracks.size == 1 + languages.size
       and tracks[0].role is :picture
       and every i, language in languages { tracks[1 + i].role == :commentary(language) }
@@ -74,24 +74,23 @@ pub fn plan(
   // Its edits are those clips, in order.
   claim if succeeds {
     play_all(result.pieces, result.shown, source.edit_lengths)
-      and result.recording.edit_lengths.items == result.pieces.map(piece => Int(piece.length))
-      and result.recording.length() == result.shown.sum(clip => clip.end - clip.start)
+      and result.tables.edit_lengths.items == result.pieces.map(piece => Int(piece.length))
+      and result.tables.length() == result.shown.sum(clip => clip.end - clip.start)
   }
 
   // The spans are inside the source's data section, and just fill the highlight's.
   claim if succeeds {
     (every span in result.spans { span.is_inside(source.data_size) })
-      and result.recording.data_size == section_header_size + origins_of(result.spans).size
+      and result.tables.data_size == section_header_size + origins_of(result.spans).size
   }
 
   // Each track is cut from the source's track in the same role, and its samples get their bytes.
   claim if succeeds {
-    result.stored.size == result.recording.tracks.size
-      and every t, track in result.recording.tracks {
-        any original in source.tracks {
-          is_cut_from(track, original, result.pieces, result.stored[t], result.spans)
-        }
+    result.stored.size == result.tables.tracks.size and every t, track in result.tables.tracks {
+      any original in source.tracks {
+        is_cut_from(track, original, result.pieces, result.stored[t], result.spans)
       }
+    }
   }
 
   chosen = choose_tracks(source, languages)
@@ -102,12 +101,12 @@ pub fn plan(
   (layout, spans) = lay_out(source, chosen, spliced, all_pieces)
   spec stored = spliced.map(rebuilt => rebuilt.stored)
   tracks = assemble(source, chosen, spliced, layout)
-  recording = Recording.of(edit_lengths, tracks, layout.section_size) catch damage {
+  tables = Tables.of(edit_lengths, tracks, layout.section_size) catch damage {
     panic("a sound source gives a sound highlight, but {damage.message}")
   }
 
   Highlight {
-    recording,
+    tables,
     spans,
     shown: proof_only(shown),
     pieces: proof_only(all_pieces),
@@ -115,7 +114,7 @@ pub fn plan(
   }
 }
 
-spec fn has_language(source: Recording, language: Language) -> Bool {
+spec fn has_language(source: Tables, language: Language) -> Bool {
   any track in source.tracks { track.role == :commentary(language) }
 }
 
@@ -135,7 +134,7 @@ pub spec fn is_cut_from(
 }
 
 // Returns the positions in the source of the picture, and then of each language.
-fn choose_tracks(source: Recording, languages: [Language]) -> List<Int> fails Refusal {
+fn choose_tracks(source: Tables, languages: [Language]) -> List<Int> fails Refusal {
   claim fails == any language in languages { not has_language(source, language) }
   claim if succeeds {
     result.size == 1 + languages.size
@@ -177,7 +176,7 @@ fn lengths_of(all_pieces: [Piece]) -> Runs fails TooLarge {
 }
 
 fn assemble(
-  source: Recording,
+  source: Tables,
   chosen: [Int],
   take spliced: List<Spliced>,
   layout: Layout,

@@ -1,15 +1,13 @@
 import crc
 import random
-import ./fixtures { six_sample_track, table_of, two_track_recording }
+import ./fixtures { six_sample_track, table_of, two_track_tables }
 import ./generator
 import ./summary
 import ./table_format
 
-fn silent() -> Recording {
-  Recording.of(table_of([700]), [six_sample_track(:picture)], 57)
-}
+fn silent() -> Tables { Tables.of(table_of([700]), [six_sample_track(:picture)], 57) }
 
-fn five_seconds() -> Recording {
+fn five_seconds() -> Tables {
   var rng = random.new(1)
   generator.invent_match(edit rng, 5000, ["en", "hi", "ta"])
 }
@@ -18,15 +16,15 @@ test "a clip's bytes are copied from its keyframe on" {
   highlight = plan(silent(), [Clip { start: 550, end: 650 }, Clip { start: 105, end: 125 }], [])
   expect highlight.spans
     == [Span { offset: 32, size: 11 }, Span { offset: 50, size: 7 }, Span { offset: 12, size: 10 }]
-  expect highlight.recording.edit_lengths.runs == table_of([100, 20]).runs
-  expect highlight.recording.tracks[0].chunks.steps.runs == table_of([12, 11, 7]).runs
+  expect highlight.tables.edit_lengths.runs == table_of([100, 20]).runs
+  expect highlight.tables.tracks[0].chunks.steps.runs == table_of([12, 11, 7]).runs
 }
 
 test "unused bytes are left behind, even by a cut of the whole file" {
   highlight = plan(silent(), [Clip { start: 0, end: 700 }], [])
   expect highlight.spans
     == [Span { offset: 12, size: 10 }, Span { offset: 30, size: 13 }, Span { offset: 50, size: 7 }]
-  expect highlight.recording.sample_bytes() == 30
+  expect highlight.tables.sample_bytes() == 30
 }
 
 test "the whole of a match is one span" {
@@ -36,8 +34,8 @@ test "the whole of a match is one span" {
 }
 
 test "the languages come in the order that they're asked for" {
-  recording = plan(five_seconds(), [Clip { start: 0, end: 1 }], ["ta", "en"]).recording
-  expect recording.tracks.map(track => (track.role.label(), track.rate))
+  tables = plan(five_seconds(), [Clip { start: 0, end: 1 }], ["ta", "en"]).tables
+  expect tables.tracks.map(track => (track.role.label(), track.rate))
     == [("picture", 90_000), ("ta", 32_000), ("en", 48_000)]
 }
 
@@ -60,7 +58,7 @@ test "clips that extra play makes touch or overlap stay separate, in their order
     Clip { start: 80, end: 620 },
   ]
   highlight = plan(silent(), written, [], Extra { before: 20, after: 30 })
-  expect highlight.recording.edit_lengths.runs == table_of([120, 80, 540]).runs
+  expect highlight.tables.edit_lengths.runs == table_of([120, 80, 540]).runs
   expect highlight.spans == plan(silent(), by_hand, []).spans
 }
 
@@ -73,7 +71,7 @@ test "a clip that runs past the end is refused without its extra play" {
 
 // The checksum hides most damage from the checks behind it, so this test mends it.
 test "tables that are wrong in one byte are refused, or else cut without a panic" {
-  sound = table_format.encode(two_track_recording())
+  sound = table_format.encode(two_track_tables())
   for at in 4..sound.size {
     for byte in 0..256 {
       var bytes = copy sound[4..]

@@ -2,7 +2,7 @@
 import crc
 import io
 import ./container { Source }
-import ./recording { Damage }
+import ./tables { Damage }
 import ./runs { TooLarge, Total }
 import ./seconds { Channel, Joined, Second, second_ms }
 import ./table_format
@@ -87,7 +87,7 @@ pub type Reader {
 // Reads all that's been recorded, which has to be at least a second.
 pub fn Reader.open(file: io.File) -> Reader fails Damage | TooLarge | io.Error {
   preamble = file.read_exact(0, preamble_size) else fail Damage.cut_short
-  if not preamble.starts_with(magic) { fail Damage.not_a_recording }
+  if not preamble.starts_with(magic) { fail Damage.unknown_format }
 
   var place = Place.after_preamble(preamble)
   block = place.read_block(file, file.size()) else fail Damage.cut_short
@@ -160,11 +160,11 @@ fn Reader.read_second(edit self, file_size: Size) -> Bool fails Damage | TooLarg
 }
 
 pub fn Reader.into_source(take self) -> Source fails Damage | TooLarge {
-  // No chunk lies beyond the whole seconds, since a recording's are all inside its data.
-  claim if succeeds { result.recording.data_size == old @place.end }
+  // No chunk lies beyond the whole seconds, since tables keep their chunks inside their data.
+  claim if succeeds { result.tables.data_size == old @place.end }
 
   data_size = Total.of(@place.end) else fail TooLarge {}
-  Source.of_live(@file, (take @joined).into_recording(data_size), take @place)
+  Source.of_live(@file, (take @joined).into_tables(data_size), take @place)
 }
 
 // A block's header and tables, which both match their checksums.

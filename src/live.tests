@@ -29,8 +29,8 @@ fn state_of(bytes: [u8]) -> (Int, Bool, Int) {
   file = io.open("match")
   reader = Reader.open(file)
   is_finished = reader.is_finished
-  recording = reader.into_source().recording
-  (Int(recording.length()), is_finished, Int(recording.data_size))
+  tables = reader.into_source().tables
+  (Int(tables.length()), is_finished, Int(tables.data_size))
 }
 
 fn is_refused(bytes: [u8]) -> Bool {

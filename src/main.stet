@@ -14,7 +14,7 @@ import ./highlight { Refusal }
 import ./live
 import ./options { Command, Cut, Generate }
 import ./output { Lost, Taken }
-import ./recording { Damage, Recording }
+import ./tables as tables { Damage, Tables }
 import ./runs { TooLarge }
 import ./seconds { second_ms }
 import ./summary
@@ -37,36 +37,36 @@ fn generate(options: Generate) {
   }
 
   var rng = random.new(options.seed)
-  recording = generator.invent_match(edit rng, options.length.ms, options.languages.codes)
+  tables = generator.invent_match(edit rng, options.length.ms, options.languages.codes)
   wickets = generator.invent_wickets(edit rng, options.length.ms)
   if options.live {
-    record(options, recording, wickets, ByteSupply(rng, recording.sample_bytes()))
+    record(options, tables, wickets, ByteSupply(rng, tables.sample_bytes()))
     return
   }
 
-  _ = save(options.out.path(), add => container.write_match(recording, add, () => {
-    generator.invent_bytes(edit rng, recording.sample_bytes(), add)
+  _ = save(options.out.path(), add => container.write_match(tables, add, () => {
+    generator.invent_bytes(edit rng, tables.sample_bytes(), add)
   }))
 
-  print_wickets(wickets, after: 0, up_to: recording.length())
+  print_wickets(wickets, after: 0, up_to: tables.length())
 }
 
 // Once the first second has been saved, the file is a sound match wherever the program stops.
-fn record(options: Generate, recording: Recording, wickets: [Wicket], take supply: ByteSupply) {
+fn record(options: Generate, tables: Tables, wickets: [Wicket], take supply: ByteSupply) {
   out = options.out.path()
   identity = generator.identity(options.seed, options.length.ms, options.languages.codes)
-  (opening, start) = live.opening(identity, seconds.channels_of(recording))
+  (opening, start) = live.opening(identity, seconds.channels_of(tables))
   var place = start, growing: io.File? = none
-  stop = options.until?.ms else recording.length()
+  stop = options.until?.ms else tables.length()
   began = Clock.monotonic()
   for index in 0..stop.ceil_div(second_ms) {
-    second = seconds.second_of(recording, index)
+    second = seconds.second_of(tables, index)
     played = index * second_ms + second.length
     samples = supply.next(Size(second.sample_bytes()))
     before = copy place
 
     // allow(slow-guard): it only loops over the tracks.
-    block = place.add_second(second, samples, is_last: played == recording.length())
+    block = place.add_second(second, samples, is_last: played == tables.length())
     if index > 0 and options.speed is some(speed) {
       pause = began + Duration.from_ms(played) / speed - Clock.monotonic()
       if pause > 0s { _ = tasks.sleep(pause) }
@@ -118,7 +118,7 @@ fn cut(path: Path, ranges: [Text], options: Cut) {
   claim if succeeds { container.write_highlight returned _ }
   claim before container.write_highlight(source, written, _) {
     any highlight.plan(from, _, _, _) returned planned {
-      identical(from, source.recording) and identical(planned, written)
+      identical(from, source.tables) and identical(planned, written)
     }
   }
 
@@ -189,9 +189,9 @@ fn cut(path: Path, ranges: [Text], options: Cut) {
 }
 
 fn write_cut(source: Source, wanted: [Clip], options: Cut, add: fn([u8]) fails io.Error) {
-  languages = options.languages?.codes else source.recording.languages()
+  languages = options.languages?.codes else source.tables.languages()
   extra = Extra { before: options.before.ms, after: options.after.ms }
-  planned = highlight.plan(source.recording, wanted, languages, extra)
+  planned = highlight.plan(source.tables, wanted, languages, extra)
   _ = container.write_highlight(source, planned, add)
 }
 
@@ -308,9 +308,9 @@ fn info(path: Path) {
   description = if live.is_live(file) {
     reader = live.Reader.open(file)
     is_finished = reader.is_finished
-    summary.describe(reader.into_source().recording, is_finished)
+    summary.describe(reader.into_source().tables, is_finished)
   } else {
-    summary.describe(Source.read(file).recording)
+    summary.describe(Source.read(file).tables)
   }
 
   io.with_stdout(add => add(description))

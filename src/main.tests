@@ -65,8 +65,8 @@ test "a file that isn't whole is refused" with scenarios {
     whole = bytes_of("match")
     last = whole.size - 1
     cases: List<(List<u8>, Damage)> = [
-      ([], :not_a_recording),
-      (concat(["CRICKET2", whole[8..]]), :not_a_recording),
+      ([], :unknown_format),
+      (concat(["CRICKET2", whole[8..]]), :unknown_format),
       (whole[..15], :cut_short),
       (whole[..last], :cut_short),
       (concat([whole[..12], u64(1 << 40).be_bytes(), whole[20..]]), :cut_short),

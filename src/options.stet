@@ -1,7 +1,7 @@
 // The command line.
 import cli
 import ./clips
-import ./recording { Language }
+import ./tables { Language }
 import ./runs { Positive }
 
 // Cuts highlights from a cricket match, without decoding it.

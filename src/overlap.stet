@@ -2,7 +2,7 @@
 part proofs/overlap
 
 import ./chunks { later_chunks_begin_later, no_chunk_is_empty }
-import ./recording { Track }
+import ./tables { Track }
 import ./runs { Total }
 
 // The first chunk of a track that hasn't been visited yet. Keeping `bytes_before` from the chunk

@@ -1,6 +1,6 @@
 // Splits a match's tables into seconds, and joins seconds into the tables of what's been recorded.
 import ./chunks { Chunks, Layout }
-import ./recording { Damage, Language, Rate, Recording, Role, Track, can_be_roles }
+import ./tables { Damage, Language, Rate, Tables, Role, Track, can_be_roles }
 import ./runs { Runs, TooLarge, Total }
 import ./samples { Samples, Window, per_tick }
 
@@ -18,17 +18,17 @@ pub type SecondLength = Int where 1 <= it <= second_ms
 // It has a part for each track. Only a match's last second may be short.
 pub data Second { length: SecondLength, parts: List<Part> }
 
-pub fn channels_of(recording: Recording) -> List<Channel> {
-  recording.tracks.map(track => Channel { role: track.role, rate: track.rate })
+pub fn channels_of(tables: Tables) -> List<Channel> {
+  tables.tracks.map(track => Channel { role: track.role, rate: track.rate })
 }
 
 // Returns one second of a match that plays from the start of its tracks. The first is number 0.
-pub fn second_of(recording: Recording, index: Int) -> Second fails TooLarge {
-  require 0 <= index < recording.length().ceil_div(second_ms)
+pub fn second_of(tables: Tables, index: Int) -> Second fails TooLarge {
+  require 0 <= index < tables.length().ceil_div(second_ms)
 
   Second {
-    length: min(recording.length() - index * second_ms, second_ms),
-    parts: recording.tracks.map(track => part_of(track, index)),
+    length: min(tables.length() - index * second_ms, second_ms),
+    parts: tables.tracks.map(track => part_of(track, index)),
   }
 }
 
@@ -121,7 +121,7 @@ fn GrowingTrack.end_group(edit self, sample: Int) fails TooLarge {
   if sample > @groups.total { @groups.push(sample - @groups.total) }
 }
 
-pub fn Joined.into_recording(take self, data_size: Total) -> Recording fails Damage | TooLarge {
+pub fn Joined.into_tables(take self, data_size: Total) -> Tables fails Damage | TooLarge {
   claim if succeeds {
     result.data_size == data_size and result.length() == old @length
   }
@@ -132,7 +132,7 @@ pub fn Joined.into_recording(take self, data_size: Total) -> Recording fails Dam
   edit_lengths.push(@length)
   for index, track in take @tracks { tracks.push(track.into_track(@layout.tracks[index])) }
 
-  Recording.of(edit_lengths, tracks, data_size)
+  Tables.of(edit_lengths, tracks, data_size)
 }
 
 fn GrowingTrack.into_track(take self, take chunks: Chunks) -> Track fails TooLarge {

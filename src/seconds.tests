@@ -1,18 +1,18 @@
 import random
-import ./fixtures { odd_recording, six_sample_track, table_of }
+import ./fixtures { odd_tables, six_sample_track, table_of }
 import ./generator
 import ./table_format
 
 // Joins a match's first seconds, with no bytes between their samples.
-fn joined(recording: Recording, count: Int) -> Recording {
-  var so_far = Joined(channels_of(recording)), offset = 12
+fn joined(tables: Tables, count: Int) -> Tables {
+  var so_far = Joined(channels_of(tables)), offset = 12
   for index in 0..count {
-    second = second_of(recording, index)
+    second = second_of(tables, index)
     so_far.add(second, offset)
     offset += Int(second.sample_bytes())
   }
 
-  so_far.into_recording(offset)
+  so_far.into_tables(offset)
 }
 
 // For each sample, its tick, its duration, its size and whether it's a keyframe.
@@ -34,7 +34,7 @@ test "all of a generated match's seconds join into its own tables" (seed: Int, l
 
 test "N seconds hold the samples that begin before N seconds" (seed: Int, length: Length) {
   var rng = random.new(seed)
-  whole = odd_recording(edit rng, length)
+  whole = odd_tables(edit rng, length)
   count = rng.between(1, length.ceil_div(1000))
   start = joined(whole, count)
   expect start.length() == min(count * 1000, length) and channels_of(start) == channels_of(whole)
@@ -46,7 +46,7 @@ test "N seconds hold the samples that begin before N seconds" (seed: Int, length
 
 test "a group may cross several seconds, and a second may have no sample" {
   track = Track { ..six_sample_track(:picture), rate: 10 }
-  whole = Recording.of(table_of([7000]), [track], 57)
+  whole = Tables.of(table_of([7000]), [track], 57)
   parts = List.filled_by(7, index => second_of(whole, index).parts[0])
   expect parts.map(part => Int(part.samples.count())) == [1, 1, 1, 0, 1, 1, 1]
   expect parts.map(part => part.is_mid_group) == [false, true, true, false, false, true, false]
@@ -56,7 +56,7 @@ test "a group may cross several seconds, and a second may have no sample" {
 test "a second that doesn't fit the match is refused" {
   part = Part { is_mid_group: false, samples: fixtures.six_samples() }
   var so_far = Joined([Channel { role: :picture, rate: 100 }])
-  expect (copy so_far).into_recording(12) fails Damage.cut_short
+  expect (copy so_far).into_tables(12) fails Damage.cut_short
   (second, damage) = each(
     (Second { length: 700, parts: [] }, Damage.bad_tracks),
     (Second { length: 700, parts: [Part { ..part, is_mid_group: true }] }, Damage.bad_counts),

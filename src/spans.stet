@@ -6,7 +6,7 @@ import ./chunks {
   section_header_size,
 }
 import ./pieces { Piece }
-import ./recording { Recording, Track, chunks_are_sound }
+import ./tables { Tables, Track, chunks_are_sound }
 import ./runs { Runs, TooLarge, sums_grow }
 import ./samples { Window }
 import ./splice { Spliced, Stored, are_back_to_back, count_before, is_splice }
@@ -19,7 +19,7 @@ data Move { track: Int, extent: Extent }
 
 // Each piece's samples come after those of the piece before, with no unused bytes.
 pub fn lay_out(
-  source: Recording,
+  source: Tables,
   chosen: [Int],
   spliced: [Spliced],
   pieces: [Piece],
@@ -64,7 +64,7 @@ pub fn lay_out(
 
 // Returns where one piece's samples are. They keep the source's order, so the tracks stay
 // interleaved and the source is read forward.
-fn moves_of(source: Recording, chosen: [Int], spliced: [Spliced], piece: Int) -> List<Move> {
+fn moves_of(source: Tables, chosen: [Int], spliced: [Spliced], piece: Int) -> List<Move> {
   proved require chosen.size == spliced.size and every track, index in chosen {
     0 <= index < source.tracks.size
       and 0 <= piece < spliced[track].stored.size
@@ -131,7 +131,7 @@ fn add_span(edit spans: List<Span>, extent: Extent) {
 
 // Whether each track of the highlight has been spliced from the source's track that was chosen.
 pub spec fn are_spliced(
-  source: Recording,
+  source: Tables,
   chosen: [Int],
   spliced: [Spliced],
   pieces: [Piece],
@@ -192,7 +192,7 @@ pub spec fn are_copies(
 pub spec fn is_filled(
   layout: Layout,
   spans: [Span],
-  source: Recording,
+  source: Tables,
   chosen: [Int],
   spliced: [Spliced],
 ) -> Bool {

@@ -1,6 +1,6 @@
 // Rebuilds one track's sample tables and edit starts for a highlight.
 import ./pieces { Piece }
-import ./recording { Track }
+import ./tables { Track }
 import ./runs { TooLarge, Total }
 import ./samples { Instant, Samples, Window }
 

@@ -1,17 +1,17 @@
-// Describes a recording for a person.
+// Describes a match or a highlight for a person.
 import unicode
 import ./clips { Clip, format_time }
-import ./recording { Recording }
+import ./tables { Tables }
 
-pub fn describe(recording: Recording, is_finished: Bool = true) -> Text {
+pub fn describe(tables: Tables, is_finished: Bool = true) -> Text {
   state = if is_finished { "" } else { ", still recording" }
-  heading = "plays for {format_time(recording.length())}{state}"
-  "{heading}\n\n{track_table(recording)}\n{edit_table(recording)}"
+  heading = "plays for {format_time(tables.length())}{state}"
+  "{heading}\n\n{track_table(tables)}\n{edit_table(tables)}"
 }
 
-fn track_table(recording: Recording) -> Text {
+fn track_table(tables: Tables) -> Text {
   var rows: List<List<Text>> = [["track", "rate", "samples", "keyframes", "chunks", "bytes"]]
-  for track in recording.tracks {
+  for track in tables.tracks {
     rows.push([
       track.role.label(),
       "{track.rate}",
@@ -25,9 +25,9 @@ fn track_table(recording: Recording) -> Text {
   unicode.format_table(rows, [:left, :right, :right, :right, :right, :right])
 }
 
-fn edit_table(recording: Recording) -> Text {
-  lengths = recording.edit_lengths
-  picture = recording.tracks[0]
+fn edit_table(tables: Tables) -> Text {
+  lengths = tables.edit_lengths
+  picture = tables.tracks[0]
   var rows: List<List<Text>> = [["edit", "plays at", "hidden lead-in"]]
   for index, start in picture.edit_starts {
     shown = Clip { start: lengths.start(index), end: lengths.start(index + 1) }

@@ -1,5 +1,5 @@
 import ./fixtures { six_sample_track, table_of }
-import ./recording { Track }
+import ./tables { Track }
 
 test "each track and each edit has a line" {
   picture = Track { ..six_sample_track(:picture), edit_starts: [25_000, 40_000] }
@@ -8,7 +8,7 @@ test "each track and each edit has a line" {
     edit_starts: picture.edit_starts,
   }
 
-  expect describe(Recording.of(table_of([100, 250]), [picture, english], 102)).lines() == [
+  expect describe(Tables.of(table_of([100, 250]), [picture, english], 102)).lines() == [
     "plays for 0:00:00.350",
     "",
     "track    rate  samples  keyframes  chunks  bytes",

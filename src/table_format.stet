@@ -1,4 +1,4 @@
-// Writes and reads a recording's tables, as FORMAT.md describes them.
+// Writes and reads a file's tables, as FORMAT.md describes them.
 //
 // Each writer claims to append the bytes that a spec function gives. Each reader claims that if
 // those come next, it returns the same value and moves past them.
@@ -6,20 +6,20 @@ import crc
 import cursor { Cursor }
 import leb128
 import ./chunks { Chunks }
-import ./recording { Damage, Language, Rate, Recording, Role, Track }
+import ./tables as tables { Damage, Language, Rate, Tables, Role, Track }
 import ./runs { Positive, Run, Runs, Total, next_run_follows, runs_decide_items }
 import ./samples { Instant, Samples }
 import ./seconds { Channel, Part, Second, SecondLength }
 
 const checksum_size = 4
 
-pub fn encode(recording: Recording) -> List<u8> {
-  claim result == encoding(recording)
+pub fn encode(tables: Tables) -> List<u8> {
+  claim result == encoding(tables)
 
-  var tables = List<u8>()
-  put_runs(edit tables, recording.edit_lengths)
-  put_tracks(edit tables, recording.tracks)
-  concat([crc.crc32(0, tables).be_bytes(), tables])
+  var fields = List<u8>()
+  put_runs(edit fields, tables.edit_lengths)
+  put_tracks(edit fields, tables.tracks)
+  concat([crc.crc32(0, fields).be_bytes(), fields])
 }
 
 fn put_tracks(edit out: List<u8>, tracks: [Track]) {
@@ -72,12 +72,10 @@ fn put_runs(edit out: List<u8>, table: Runs) {
 
 fn put_number(edit out: List<u8>, number: Int) { leb128.put(edit out, u64(number)) }
 
-pub fn decode(bytes: [u8], data_size: Total) -> Recording fails Damage {
+pub fn decode(bytes: [u8], data_size: Total) -> Tables fails Damage {
   // Whatever tables `encode` has written, the same ones are read back.
-  claim every recording: Recording {
-    if bytes == encoding(recording) and data_size == recording.data_size {
-      succeeds and result == recording
-    }
+  claim every tables: Tables {
+    if bytes == encoding(tables) and data_size == tables.data_size { succeeds and result == tables }
   }
 
   claim if succeeds { result.data_size == data_size }
@@ -88,15 +86,15 @@ pub fn decode(bytes: [u8], data_size: Total) -> Recording fails Damage {
   }
 
   checksum = bytes.be32(0) else fail :malformed_tables
-  tables = bytes[checksum_size..]
-  if crc.crc32(0, tables) != checksum { fail :bad_checksum }
+  fields = bytes[checksum_size..]
+  if crc.crc32(0, fields) != checksum { fail :bad_checksum }
 
   // Nothing is reserved by a count from the file, so a false count just runs out of bytes.
-  var input = cursor.new(tables)
+  var input = cursor.new(fields)
   edit_lengths = read_runs(edit input)
   tracks = read_tracks(edit input, edit_lengths.size)
   if not input.is_at_end() { fail :malformed_tables }
-  Recording.of(edit_lengths, tracks, data_size)
+  Tables.of(edit_lengths, tracks, data_size)
 }
 
 fn read_tracks(edit input: Cursor, edit_count: Total) -> List<Track> fails Damage {
@@ -314,13 +312,13 @@ fn read_part(edit input: Cursor) -> Part fails Damage {
 
 // ## The bytes of each part of the tables
 
-pub spec fn encoding(recording: Recording) -> List<u8> {
-  tables = recording_bytes(recording)
-  big_endian_bytes(Int(crc.crc32_of(0, tables)), checksum_size) + tables
+pub spec fn encoding(tables: Tables) -> List<u8> {
+  fields = field_bytes(tables)
+  big_endian_bytes(Int(crc.crc32_of(0, fields)), checksum_size) + fields
 }
 
-spec fn recording_bytes(recording: Recording) -> List<u8> {
-  runs_bytes(recording.edit_lengths) + tracks_bytes(recording.tracks)
+spec fn field_bytes(tables: Tables) -> List<u8> {
+  runs_bytes(tables.edit_lengths) + tracks_bytes(tables.tracks)
 }
 
 spec fn tracks_bytes(tracks: [Track]) -> List<u8> {

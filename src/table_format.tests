@@ -1,5 +1,5 @@
 import random
-import ./fixtures { odd_recording, two_track_recording }
+import ./fixtures { odd_tables, two_track_tables }
 import ./generator
 import ./runs { max_total }
 
@@ -16,26 +16,26 @@ const by_hand: List<u8> = [
   0,              // the edit's start
 ]
 
-fn with_checksum(tables: [u8]) -> List<u8> { concat([crc.crc32(0, tables).be_bytes(), tables]) }
+fn with_checksum(fields: [u8]) -> List<u8> { concat([crc.crc32(0, fields).be_bytes(), fields]) }
 
-fn with_bytes_at(at: Int, bytes: [u8]) -> Recording {
+fn with_bytes_at(at: Int, bytes: [u8]) -> Tables {
   decode(with_checksum(concat([by_hand[..at], bytes, by_hand[at + 1..]])), 29)
 }
 
 test "the format, worked by hand" {
-  recording = decode(with_checksum(by_hand), 29)
-  expect recording.length() == 120 and recording.tracks[0].samples.sizes.total == 17
-  expect encode(recording) == with_checksum(by_hand)
+  tables = decode(with_checksum(by_hand), 29)
+  expect tables.length() == 120 and tables.tracks[0].samples.sizes.total == 17
+  expect encode(tables) == with_checksum(by_hand)
 }
 
 test "a run that's split in two, or a padded number, is read as the same tables" {
   split: List<u8> = [2, 1, 1, 2, 1]  // The durations, as one sample and then two.
-  tables = each(concat([by_hand[..6], split, by_hand[9..]]), concat([by_hand[..23], [128, 0]]))
-  expect encode(decode(with_checksum(tables), 29)) == with_checksum(by_hand)
+  fields = each(concat([by_hand[..6], split, by_hand[9..]]), concat([by_hand[..23], [128, 0]]))
+  expect encode(decode(with_checksum(fields), 29)) == with_checksum(by_hand)
 }
 
 test "commentary survives a round trip" {
-  bytes = encode(two_track_recording())
+  bytes = encode(two_track_tables())
   decoded = decode(bytes, 102)
   expect decoded.tracks.map(track => track.role) == [:picture, :commentary("en")]
   expect encode(decoded) == bytes
@@ -48,16 +48,16 @@ fn fields(track: Track) -> (Role, Rate, List<List<Run>>, List<Instant>) {
   (role, rate, all_tables.map(table => table.runs), edit_starts)
 }
 
-fn expect_round_trip(recording: Recording) {
-  decoded = decode(encode(recording), recording.data_size)
-  expect decoded.edit_lengths.runs == recording.edit_lengths.runs
-  expect decoded.tracks.map(track => fields(track)) == recording.tracks.map(track => fields(track))
+fn expect_round_trip(tables: Tables) {
+  decoded = decode(encode(tables), tables.data_size)
+  expect decoded.edit_lengths.runs == tables.edit_lengths.runs
+  expect decoded.tracks.map(track => fields(track)) == tables.tracks.map(track => fields(track))
 }
 
 test "odd tables and generated matches survive a round trip" (seed: Int) {
   var rng = random.new(seed)
   length = rng.between(1, 150)
-  expect_round_trip(odd_recording(edit rng, length))
+  expect_round_trip(odd_tables(edit rng, length))
   expect_round_trip(generator.invent_match(edit rng, 30 * length, ["en", "tam"]))
 }
 
@@ -80,11 +80,11 @@ test "the largest numbers survive a round trip" {
     edit_starts: [count * 1000 - rate, 0],
   }
 
-  expect_round_trip(Recording.of(one_run(1, count: 2), [picture], max_total))
+  expect_round_trip(Tables.of(one_run(1, count: 2), [picture], max_total))
 }
 
 test "a flipped bit is caught by the checksum" {
-  var bytes = encode(two_track_recording())
+  var bytes = encode(two_track_tables())
   bytes[each(0..bytes.size)] ^= 4
   expect decode(bytes, 102) fails :bad_checksum
 }

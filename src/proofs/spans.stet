@@ -1,7 +1,7 @@
 // Why the spans bring each sample to where the new chunks say it is.
 part of spans
 
-spec fn is_in_source(move: Move, source: Recording, chosen: [Int]) -> Bool {
+spec fn is_in_source(move: Move, source: Tables, chosen: [Int]) -> Bool {
   index = chosen.get(move.track) else return false
   original = source.tracks.get(index) else return false
   original.chunks.have(original.samples.sizes, move.extent, source.data_size)
@@ -137,7 +137,7 @@ proof fn move_keeps_it_filled(
   spans_before: [Span],
   layout: Layout,
   spans: [Span],
-  source: Recording,
+  source: Tables,
   chosen: [Int],
   spliced: [Spliced],
   piece: Int,

@@ -1,13 +1,13 @@
 import ./fixtures { six_sample_track, table_of }
 
-fn with_roles(roles: [Role]) -> Recording {
+fn with_roles(roles: [Role]) -> Tables {
   tracks = List.filled_by(roles.size, i => six_sample_track(roles[i], offset: 12 + 45 * i))
-  Recording.of(table_of([700]), tracks, 12 + 45 * roles.size)
+  Tables.of(table_of([700]), tracks, 12 + 45 * roles.size)
 }
 
-fn with_edits(lengths: [Int], starts: [Instant]) -> Recording {
+fn with_edits(lengths: [Int], starts: [Instant]) -> Tables {
   track = Track { ..six_sample_track(:picture), edit_starts: copy starts }
-  Recording.of(table_of(lengths), [track], 57)
+  Tables.of(table_of(lengths), [track], 57)
 }
 
 test "the picture comes first, and then each language once" {
@@ -28,5 +28,5 @@ test "every edit lies inside every track" {
 }
 
 test "every chunk lies inside the data section" {
-  expect Recording.of(table_of([700]), [six_sample_track(:picture)], 56) fails :bad_chunks
+  expect Tables.of(table_of([700]), [six_sample_track(:picture)], 56) fails :bad_chunks
 }

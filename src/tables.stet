@@ -23,7 +23,7 @@ pub data Track {
 
 // A player shows the edits one after another. An edit's length is stored once, for all the tracks,
 // so no track can reach the next edit before another does.
-pub type Recording {
+pub type Tables {
   pub readonly edit_lengths: Runs,  // In milliseconds.
   pub readonly tracks: List<Track>,
   pub readonly data_size: Total,  // The size of the data section, with its header.
@@ -50,7 +50,7 @@ pub spec fn has_sound_roles(tracks: [Track]) -> Bool {
 }
 
 pub table Damage   | message: Str {
-  not_a_recording  | "it isn't a match or a highlight file"
+  unknown_format   | "it isn't a match or a highlight file"
   cut_short        | "it's cut short"
   bad_sections     | "it doesn't consist of one table section and one data section"
   bad_blocks       | "it doesn't consist of a list of tracks and then seconds, up to its last one"
@@ -63,11 +63,8 @@ pub table Damage   | message: Str {
   bad_edits        | "its edit list is empty, or runs past the end of a track"
 }
 
-pub fn Recording.of(
-  take edit_lengths: Runs,
-  take tracks: List<Track>,
-  data_size: Total,
-) -> Recording fails Damage {
+pub fn Tables.of(take edit_lengths: Runs, take tracks: List<Track>, data_size: Total) -> Tables
+    fails Damage {
   claim succeeds == is_sound(old edit_lengths, old tracks, data_size)
   claim if succeeds {
     result.edit_lengths == old edit_lengths
@@ -88,7 +85,7 @@ pub fn Recording.of(
     all_are_inside(tracks, index, data_size)
   }
 
-  Recording { edit_lengths, tracks, data_size }
+  Tables { edit_lengths, tracks, data_size }
 }
 
 fn roles_are_sound(tracks: [Track]) -> Bool {
@@ -102,11 +99,11 @@ pub fn can_be_roles(roles: [Role]) -> Bool {
 }
 
 // Returns how many milliseconds it plays for.
-pub fn Recording.length(self) -> Total { @edit_lengths.total }
+pub fn Tables.length(self) -> Total { @edit_lengths.total }
 
-pub fn Recording.sample_bytes(self) -> Int { @data_size - section_header_size }
+pub fn Tables.sample_bytes(self) -> Int { @data_size - section_header_size }
 
-pub fn Recording.languages(self) -> List<Language> {
+pub fn Tables.languages(self) -> List<Language> {
   claim result.size == @tracks.size - 1
   claim every i, language in result { @tracks[1 + i].role == :commentary(language) }
 
@@ -165,18 +162,18 @@ proof fn all_are_inside(tracks: [Track], index: Int, data_size: Int) {
   }
 }
 
-pub proof fn chunks_are_sound(recording: Recording, index: Int) {
-  require 0 <= index < recording.tracks.size
+pub proof fn chunks_are_sound(tables: Tables, index: Int) {
+  require 0 <= index < tables.tracks.size
 
-  spec chunks = recording.tracks[index].chunks
-  spec sizes = recording.tracks[index].samples.sizes
+  spec chunks = tables.tracks[index].chunks
+  spec sizes = tables.tracks[index].samples.sizes
   claim chunks.hold(sizes)
     and chunks.are_in_order(sizes)
-    and chunks.are_inside(sizes, recording.data_size)
+    and chunks.are_inside(sizes, tables.data_size)
 
   prove every chunk in 1..chunks.lengths.size {
     chunks.ends(sizes, chunk - 1) <= chunks.begins(chunk)
   } by {
-    begins_after(recording.tracks, index, chunk - 1, index, chunk)
+    begins_after(tables.tracks, index, chunk - 1, index, chunk)
   }
 }
