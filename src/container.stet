@@ -74,7 +74,7 @@ fn emit(bytes: [u8], add: fn([u8]) fails io.Error, edit written: ProofOnly<List<
 }
 
 fn table_section(tables: Tables) -> List<u8> {
-  claim result == table_bytes(tables)
+  claim result == table_section_bytes(tables)
 
   bytes = table_format.encode(tables)
   section_header(:tables, section_header_size + bytes.size) + bytes
@@ -124,8 +124,8 @@ pub fn Source.read(file: io.File) -> Source fails Damage | io.Error {
     fail Damage.bad_sections
   }
 
-  (index, samples) = if first.kind is :tables { (first, second) } else { (second, first) }
-  bytes = read_bytes(file, index.start + section_header_size, index.size - section_header_size)
+  (tables, samples) = if first.kind is :tables { (first, second) } else { (second, first) }
+  bytes = read_bytes(file, tables.start + section_header_size, tables.size - section_header_size)
   Source { file, data_start: samples.start, tables: table_format.decode(bytes, samples.size) }
 }
 
@@ -218,13 +218,13 @@ pub fn read_bytes(file: io.File, at: Int, size: Int) -> List<u8> fails Damage | 
 spec fn file_bytes(tables: Tables, samples: [u8], tables_first: Bool) -> [u8] {
   data = header_bytes(:samples, tables.data_size) + samples
   if tables_first {
-    magic.bytes + table_bytes(tables) + data
+    magic.bytes + table_section_bytes(tables) + data
   } else {
-    magic.bytes + data + table_bytes(tables)
+    magic.bytes + data + table_section_bytes(tables)
   }
 }
 
-spec fn table_bytes(tables: Tables) -> [u8] {
+spec fn table_section_bytes(tables: Tables) -> [u8] {
   header_bytes(:tables, section_header_size + table_format.encoding(tables).size)
     + table_format.encoding(tables)
 }
@@ -263,7 +263,7 @@ pub proof fn written_file_is_readable(tables: Tables, samples: [u8], tables_firs
   require tables.data_size == section_header_size + samples.size
 
   spec contents = file_bytes(tables, samples, tables_first)
-  spec data_start = magic.size + if tables_first { table_bytes(tables).size } else { 0 }
+  spec data_start = magic.size + if tables_first { table_section_bytes(tables).size } else { 0 }
   claim is_file_for(contents, tables, data_start)
   claim contents[data_start + section_header_size..data_start + tables.data_size] == samples
 }

@@ -55,8 +55,8 @@ pub fn odd_tables(edit rng: Rng, length: Int) -> Tables {
 pub fn odd_file(edit rng: Rng, length: Int) -> List<u8> {
   tables = odd_tables(edit rng, length)
   data = section("DATA", rng.bytes(tables.sample_bytes()))
-  index = section("TABL", table_format.encode(tables))
-  concat(["CRICKET1", if rng.chance(0.5) { data + index } else { index + data }])
+  table_section = section("TABL", table_format.encode(tables))
+  concat(["CRICKET1", if rng.chance(0.5) { data + table_section } else { table_section + data }])
 }
 
 pub fn section(tag: Str, contents: [u8]) -> List<u8> {

@@ -101,7 +101,7 @@ fn interleave(feeds: [Feed], length: Positive) -> Layout fails TooLarge {
     for track, feed in feeds {
       sizes = feed.samples.sizes
       first = layout.tracks[track].lengths.total
-      end = feed.samples.count_before(second * feed.rate)
+      end = feed.samples.count_before_tick(second * feed.rate)
       if first < end {
         layout.place(track, end - first, sizes.start(end) - sizes.start(first))
       }

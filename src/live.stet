@@ -64,10 +64,11 @@ pub fn Place.add_second(edit self, second: Second, samples: [u8], is_last: Bool)
   @add_block(if is_last { :last } else { :play }, table_format.encode_second(second), samples)
 }
 
-fn Place.add_block(edit self, kind: Kind, index: [u8], samples: [u8]) -> List<u8> {
-  fields = concat([kind.tag, u64(index.size).be_bytes(), crc.crc32(0, index).be_bytes()])
+fn Place.add_block(edit self, kind: Kind, table_bytes: [u8], samples: [u8]) -> List<u8> {
+  fields =
+    concat([kind.tag, u64(table_bytes.size).be_bytes(), crc.crc32(0, table_bytes).be_bytes()])
   header = concat([fields, crc.crc32(@checksum, fields).be_bytes()])
-  block = concat([header, index, samples])
+  block = concat([header, table_bytes, samples])
   @pass_block(header, block.size)
   block
 }
@@ -92,9 +93,14 @@ pub fn Reader.open(file: io.File) -> Reader fails Damage | TooLarge | io.Error {
   var place = Place.after_preamble(preamble)
   block = place.read_block(file, file.size()) else fail Damage.cut_short
   if block.kind is not :tracks { fail Damage.bad_blocks }
-  place.pass_block(block.header, header_size + block.index.size)
+  place.pass_block(block.header, header_size + block.table_bytes.size)
 
-  var reader = Reader { file, place, joined: Joined(table_format.decode_channels(block.index)) }
+  var reader = Reader {
+    file,
+    place,
+    joined: Joined(table_format.decode_channels(block.table_bytes)),
+  }
+
   reader.catch_up()
   if reader.joined.length == 0 { fail Damage.cut_short }
   reader
@@ -146,10 +152,10 @@ fn Reader.read_second(edit self, file_size: Size) -> Bool fails Damage | TooLarg
 
   block = @place.read_block(@file, file_size) else return false
   if block.kind is :tracks { fail Damage.bad_blocks }
-  second = table_format.decode_second(block.index)
+  second = table_format.decode_second(block.table_bytes)
   if block.kind is :play and second.length < second_ms { fail Damage.malformed_tables }
 
-  samples_start = @place.end + header_size + block.index.size
+  samples_start = @place.end + header_size + block.table_bytes.size
   end = samples_start + second.sample_bytes()
   if end > file_size { return false }
 
@@ -168,7 +174,7 @@ pub fn Reader.into_source(take self) -> Source fails Damage | TooLarge {
 }
 
 // A block's header and tables, which both match their checksums.
-data Block { kind: Kind, header: List<u8>, index: List<u8> }
+data Block { kind: Kind, header: List<u8>, table_bytes: List<u8> }
 
 // Reads the block that's next in a file of this size, or returns none if the file ends before the
 // block's tables do.
@@ -181,25 +187,25 @@ fn Place.read_block(self, file: io.File, file_size: Size) -> Block? fails Damage
       if result is some(block) {
         @has_sound_tables(contents)
           and block.header == contents[@end..@end + header_size]
-          and block.index == contents[@end + header_size..@tables_end(contents)]
+          and block.table_bytes == contents[@end + header_size..@tables_end(contents)]
       } else {
         @stops_before_samples(contents)
       }
     }
   }
 
-  index_start = @end + header_size
-  if index_start > file_size { return none }
+  tables_start = @end + header_size
+  if tables_start > file_size { return none }
 
   header = container.read_bytes(file, @end, header_size)
   if header.load_be32(16) != crc.crc32(@checksum, header[..16]) { fail Damage.bad_checksum }
   kind = Kind.all.first_where(each => header.starts_with(each.tag)) else fail Damage.bad_blocks
-  index_size = header.load_be64(4)
-  if index_size > file_size - index_start { return none }
+  tables_size = header.load_be64(4)
+  if tables_size > file_size - tables_start { return none }
 
-  index = container.read_bytes(file, index_start, Int(index_size))
-  if header.load_be32(12) != crc.crc32(0, index) { fail Damage.bad_checksum }
-  Block { kind, header, index }
+  table_bytes = container.read_bytes(file, tables_start, Int(tables_size))
+  if header.load_be32(12) != crc.crc32(0, table_bytes) { fail Damage.bad_checksum }
+  Block { kind, header, table_bytes }
 }
 
 // ## What comes after a place in a file with these contents, for the claims

@@ -4,23 +4,27 @@ import ./player
 with Fs, Disk, FileInfo, FileControl = FakeDisk.new()
 
 // A block whose checksums will be right, whatever is in it.
-data Raw { kind: Kind, index: List<u8>, samples: List<u8> = [] }
+data Raw { kind: Kind, table_bytes: List<u8>, samples: List<u8> = [] }
 
 fn file_of(blocks: [Raw], identity: u64 = 1) -> List<u8> {
   var bytes = concat([magic, identity.be_bytes()])
   var place = Place.after_preamble(bytes)
   for block in blocks {
-    bytes += place.add_block(block.kind, block.index, block.samples)
+    bytes += place.add_block(block.kind, block.table_bytes, block.samples)
   }
 
   bytes
 }
 
 // One picture track, with a sample of four bytes in each second. These are worked out by hand.
-fn tracks() -> Raw { Raw { kind: :tracks, index: [0, 1] } }
+fn tracks() -> Raw { Raw { kind: :tracks, table_bytes: [0, 1] } }
 
 fn second(kind: Kind, length: [u8] = [0xe8, 7]) -> Raw {
-  Raw { kind, index: concat([length, [0, 1, 1, 1, 1, 1, 4, 1, 1, 1]]), samples: copy "pict".bytes }
+  Raw {
+    kind,
+    table_bytes: concat([length, [0, 1, 1, 1, 1, 1, 4, 1, 1, 1]]),
+    samples: copy "pict".bytes,
+  }
 }
 
 // Returns how long the file plays for, whether it's finished, and where the bytes that it uses end.
@@ -111,15 +115,17 @@ test "blocks that are out of place are refused, even with right checksums" {
   expect state_of(file_of([tracks(), second(:play), tracks()])) fails Damage.bad_blocks
   expect state_of(file_of([tracks(), second(:last), second(:play)])) fails Damage.bad_blocks
   expect state_of(three_seconds(:last) + [0]) fails Damage.bad_blocks
-  expect state_of(file_of([Raw { kind: :tracks, index: [0, 1, 0, 1] }])) fails Damage.bad_tracks
+  expect state_of(file_of([
+    Raw { kind: :tracks, table_bytes: [0, 1, 0, 1] },
+  ])) fails Damage.bad_tracks
 }
 
 // The checksums hide most damage from the checks behind them, so this test mends them.
 test "tables that are wrong in one byte are refused, or else read without a panic" {
-  for at in 0..second(:play).index.size {
+  for at in 0..second(:play).table_bytes.size {
     for byte in 0..256 {
       var odd = second(:play)
-      odd.index[at] = u8(byte)
+      odd.table_bytes[at] = u8(byte)
       bytes = file_of([tracks(), second(:play), odd, second(:last)])
       expect is_refused(bytes) or state_of(bytes).2 <= bytes.size
     }

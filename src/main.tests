@@ -92,8 +92,8 @@ fn file_with_commentary_at(offset: u8) -> List<u8> {
   picture = concat([[0, 25], one_sample, [1, 1, 12, 0]])
   english = concat([[2, 'e', 'n', 25], one_sample, [1, 1, offset, 0]])
   tables = concat([[1, 1, 40, 2], picture, english])
-  index = fixtures.section("TABL", concat([crc.crc32(0, tables).be_bytes(), tables]))
-  concat(["CRICKET1", fixtures.section("DATA", "pictcomm"), index])
+  table_section = fixtures.section("TABL", concat([crc.crc32(0, tables).be_bytes(), tables]))
+  concat(["CRICKET1", fixtures.section("DATA", "pictcomm"), table_section])
 }
 
 test "a file whose picture and commentary share bytes is refused" with scenarios {

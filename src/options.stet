@@ -15,12 +15,12 @@ pub Command is cli.Cli
 
 pub data Generate {
   out: cli.File,  // where to write the match
-  length: Length = Length { ms: 600_000 },  // how long it lasts
+  length: MatchTime = MatchTime { ms: 600_000 },  // how long it lasts
   languages: Languages = Languages { codes: ["en", "hi", "ta"] },  // its commentaries
   seed: Int = 1,  // the same seed gives the same match
   live: Bool,  // record it a second at a time, so that it can be cut meanwhile
   speed: Speed?,  // with --live, record N seconds of play each second (no pause by default)
-  until: Length?,  // with --live, stop at this whole second, and leave the match unfinished
+  until: MatchTime?,  // with --live, stop at this whole second, and leave the match unfinished
 }
 
 type Speed = Int where it >= 1, "must be a whole number from 1"
@@ -34,12 +34,12 @@ pub Generate is cli.Cli {
 }
 
 pub data Cut {
-  out: cli.File,                      // where to write the highlight
-  clips: cli.FileOrDash?,             // more ranges, one on each line
-  languages: Languages?,              // the commentaries to keep, such as en,hi (all by default)
-  wait: Wait = Wait { ms: 0 },        // how long to wait for a live match to reach the ranges
-  before: Margin = Margin { ms: 0 },  // how much more play to show before each range
-  after: Margin = Margin { ms: 0 },   // how much more play to show after each range
+  out: cli.File,  // where to write the highlight
+  clips: cli.FileOrDash?,  // more ranges, one on each line
+  languages: Languages?,  // the commentaries to keep, such as en,hi (all by default)
+  wait: WaitTime = WaitTime { ms: 0 },  // how long to wait for a live match to reach the ranges
+  before: ExtraTime = ExtraTime { ms: 0 },  // how much more play to show before each range
+  after: ExtraTime = ExtraTime { ms: 0 },  // how much more play to show after each range
 }
 
 pub Cut is cli.Cli {
@@ -51,41 +51,53 @@ pub Cut is cli.Cli {
   after as "--after TIME"
 }
 
-pub data Length { ms: Positive }
+// ## Times
+//
+// All three kinds are written alike. They differ in which times they refuse, and so in their
+// messages, and the command line's parser takes both of those from the type.
 
-pub Length is Shown {
+// A length of a match that's to be written, so it can't be 0, and the tables have to hold it.
+pub data MatchTime { ms: Positive }
+
+pub MatchTime is Shown {
   fn text(self) -> Text { clips.format_time(@ms) }
 }
 
-pub Length is FromText {
+pub MatchTime is FromText {
   misfit = "must be a time above 0, such as 90 or 1:30:00, that the container can hold"
 
-  fn read(text: Str) -> Length? { Length { ms: try Positive.of(try clips.parse_time(text)) } }
+  fn read(text: Str) -> MatchTime? {
+    MatchTime { ms: try Positive.of(try clips.parse_time(text)) }
+  }
 }
 
-pub data Wait { ms: clips.Millis }
+// A wait may be 0, and is never stored. One that's too large for a number is refused.
+pub data WaitTime { ms: clips.Millis }
 
-pub Wait is Shown {
+pub WaitTime is Shown {
   fn text(self) -> Text { clips.format_time(@ms) }
 }
 
-pub Wait is FromText {
+pub WaitTime is FromText {
   misfit = "must be a time, such as 30 or 1:30"
 
-  fn read(text: Str) -> Wait? { Wait { ms: try clips.parse_time(text) } }
+  fn read(text: Str) -> WaitTime? { WaitTime { ms: try clips.parse_time(text) } }
 }
 
-pub data Margin { ms: clips.Millis }
+// Extra play stops at either end of the file, so no time is too long for it.
+pub data ExtraTime { ms: clips.Millis }
 
-pub Margin is Shown {
+pub ExtraTime is Shown {
   fn text(self) -> Text { clips.format_time(@ms) }
 }
 
-pub Margin is FromText {
+pub ExtraTime is FromText {
   misfit = "must be a time, such as 5 or 2.5"
 
-  fn read(text: Str) -> Margin? { Margin { ms: try clips.parse_time_of_any_length(text) } }
+  fn read(text: Str) -> ExtraTime? { ExtraTime { ms: try clips.parse_time_of_any_length(text) } }
 }
+
+// ## Languages
 
 pub data Languages { codes: List<Language> }
 

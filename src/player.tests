@@ -28,10 +28,10 @@ fn expanded(edit input: Cursor) -> List<Int> {
 
 fn load(file: [u8]) -> Movie {
   if file.starts_with("CRICLIVE") { return load_live(file).0 }
-  index = section(file, "TABL")
-  expect index.load_be32(12) == crc.crc32(0, index[16..])
+  table_section = section(file, "TABL")
+  expect table_section.load_be32(12) == crc.crc32(0, table_section[16..])
 
-  var input = cursor.new(index[16..]), tracks = List<Track>()
+  var input = cursor.new(table_section[16..]), tracks = List<Track>()
   edit_lengths = expanded(edit input)
   for _ in 0..number(edit input) {
     language = input.length_prefixed().utf8_lossy()
@@ -79,11 +79,11 @@ fn load_live(file: [u8]) -> (Movie, List<(Text, Int)>) {
   while not input.is_at_end() {
     header = input.bytes(20)
     chained.extend(header[..16])
-    index = input.bytes(Int(header.load_be64(4)))
-    expect header.load_be32(12) == crc.crc32(0, index)
+    table_bytes = input.bytes(Int(header.load_be64(4)))
+    expect header.load_be32(12) == crc.crc32(0, table_bytes)
     expect header.load_be32(16) == crc.crc32(0, chained)
 
-    var fields = cursor.new(index)
+    var fields = cursor.new(table_bytes)
     if blocks.is_empty() {
       while not fields.is_at_end() {
         language = fields.length_prefixed().utf8_lossy()

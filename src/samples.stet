@@ -51,7 +51,7 @@ pub fn Samples.start(self, sample: Int) -> Instant {
 }
 
 // Returns how many samples begin before a tick.
-pub fn Samples.count_before(self, tick: Int) -> Total {
+pub fn Samples.count_before_tick(self, tick: Int) -> Total {
   end = min(tick, @durations.total)
   if end <= 0 { 0 } else { @durations.index_at(end - 1) + 1 }
 }

@@ -33,8 +33,8 @@ pub fn second_of(tables: Tables, index: Int) -> Second fails TooLarge {
 }
 
 fn part_of(track: Track, index: Int) -> Part fails TooLarge {
-  first = track.samples.count_before(index * track.rate)
-  end = track.samples.count_before((index + 1) * track.rate)
+  first = track.samples.count_before_tick(index * track.rate)
+  end = track.samples.count_before_tick((index + 1) * track.rate)
   if first == end {
     return Part { is_mid_group: false, samples: Samples.empty() }
   }

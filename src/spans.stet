@@ -9,7 +9,7 @@ import ./pieces { Piece }
 import ./tables { Tables, Track, chunks_are_sound }
 import ./runs { Runs, TooLarge, sums_grow }
 import ./samples { Window }
-import ./splice { Spliced, Stored, are_back_to_back, count_before, is_splice }
+import ./splice { Spliced, Stored, are_back_to_back, first_sample_of, is_splice }
 
 // Bytes to copy from the source's data section.
 pub data Span { offset: Int, size: Int }
@@ -31,7 +31,7 @@ pub fn lay_out(
   for piece in 0..pieces.size {
     invariant is_filled(layout, spans, source, chosen, spliced)
     invariant every track, chunks in layout.tracks {
-      chunks.lengths.total == count_before(spliced[track].stored, piece)
+      chunks.lengths.total == first_sample_of(spliced[track].stored, piece)
     }
 
     prove every track, index in chosen {

@@ -69,12 +69,12 @@ spec fn is_faithful(highlight: Samples, stored: Stored, source: Track, piece: Pi
 }
 
 pub spec fn are_back_to_back(stored: [Stored], count: Int) -> Bool {
-  count == count_before(stored, stored.size)
-    and every k, each in stored { each.at == count_before(stored, k) }
+  count == first_sample_of(stored, stored.size)
+    and every k, each in stored { each.at == first_sample_of(stored, k) }
 }
 
-// How many samples there are up to the end of the piece before this one.
-pub spec fn count_before(stored: [Stored], piece: Int) -> Int {
+// The index in the highlight at which this piece's samples are due: where the piece before it ends.
+pub spec fn first_sample_of(stored: [Stored], piece: Int) -> Int {
   previous = stored.get(piece - 1) else return 0
   previous.end()
 }

@@ -40,7 +40,7 @@ proof fn sorting_keeps_each_track(unsorted: [Move], sorted: [Move], track: Int) 
 // All that a layout needs to know about how a piece was spliced.
 spec fn is_stored(spliced: Spliced, piece: Int, original: Track) -> Bool {
   this = spliced.stored.get(piece) else return false
-  this.at == count_before(spliced.stored, piece)
+  this.at == first_sample_of(spliced.stored, piece)
     and this.window.end <= original.samples.count()
     and has_own_samples(spliced, piece, original)
 }
