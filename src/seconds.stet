@@ -1,6 +1,6 @@
 // Splits a match's tables into seconds, and joins seconds into the tables of what's been recorded.
 import ./chunks { Chunks, Layout }
-import ./tables { Damage, Language, Rate, Tables, Role, Track, can_be_roles }
+import ./tables { Damage, Language, Rate, Tables, Role, Track, can_be_roles, languages_of }
 import ./runs { Runs, TooLarge, Total }
 import ./samples { Samples, Window, per_tick }
 
@@ -73,9 +73,7 @@ pub fn Joined.new(channels: [Channel]) -> Joined fails Damage {
 }
 
 pub fn Joined.languages(self) -> List<Language> {
-  @tracks.filter_map(track => {
-    if track.channel.role is :commentary(language) { language } else { none }
-  })
+  languages_of(@tracks.map(track => track.channel.role))
 }
 
 // Adds a second whose samples lie back to back from `offset`, with a chunk for each track.

@@ -107,7 +107,11 @@ pub fn Tables.languages(self) -> List<Language> {
   claim result.size == @tracks.size - 1
   claim every i, language in result { @tracks[1 + i].role == :commentary(language) }
 
-  @tracks.filter_map(track => if track.role is :commentary(language) { language } else { none })
+  languages_of(@tracks.map(track => track.role))
+}
+
+pub fn languages_of(roles: [Role]) -> List<Language> {
+  roles.filter_map(role => if role is :commentary(language) { language } else { none })
 }
 
 // Whether the track has samples for the whole of each edit.
