@@ -1,10 +1,10 @@
 // Small values that several files of tests share.
 import random { Rng }
 import ./chunks { Chunks }
-import ./tables { Tables, Role, Track }
 import ./runs { Runs }
 import ./samples { Samples }
 import ./table_format
+import ./tables { Role, Tables, Track }
 
 pub fn table_of(items: [Int]) -> Runs {
   var table = Runs()

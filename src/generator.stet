@@ -3,9 +3,9 @@ import crc
 import random { Rng }
 import ./chunks { Layout }
 import ./clips { Clip }
-import ./tables { Language, Rate, Tables, Role, Track }
 import ./runs { Positive, Runs, TooLarge }
 import ./samples { Samples }
+import ./tables { Language, Rate, Role, Tables, Track }
 
 const picture_rate = 90_000
 const frame_ticks = 3600    // 25 frames a second

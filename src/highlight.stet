@@ -2,10 +2,10 @@
 import ./chunks { Layout, section_header_size }
 import ./clips { Clip, Extra, format_time }
 import ./pieces { Piece, play_all }
-import ./tables { Language, Tables, Track }
 import ./runs { Runs, TooLarge, Total }
 import ./spans { Span, are_copies, lay_out, origins_of }
 import ./splice { Spliced, Stored, is_splice, splice }
+import ./tables { Language, Tables, Track }
 
 pub data Highlight {
   tables: Tables,

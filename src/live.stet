@@ -1,11 +1,11 @@
 // A live match's file, as FORMAT.md describes it.
 import crc
 import io
-import ./container { Source }
-import ./tables { Damage }
+import ./damage { Damage, read_bytes }
 import ./runs { TooLarge, Total }
 import ./seconds { Channel, Joined, Second, second_ms }
 import ./table_format
+import ./tables { Tables }
 
 const magic = "CRICLIVE"
 const preamble_size = 16
@@ -79,7 +79,7 @@ pub fn is_live(file: io.File) -> Bool fails io.Error {
 
 // An open live match, and the checked tables of the whole seconds that have been read from it.
 pub type Reader {
-  file: read io.File,
+  pub readonly file: read io.File,
   pub readonly place: Place,
   pub readonly joined: Joined,
   pub readonly is_finished: Bool = false,
@@ -165,12 +165,12 @@ fn Reader.read_second(edit self, file_size: Size) -> Bool fails Damage | TooLarg
   true
 }
 
-pub fn Reader.into_source(take self) -> Source fails Damage | TooLarge {
+pub fn Reader.into_tables(take self) -> Tables fails Damage | TooLarge {
   // No chunk lies beyond the whole seconds, since tables keep their chunks inside their data.
-  claim if succeeds { result.tables.data_size == old @place.end }
+  claim if succeeds { result.data_size == old @place.end }
 
   data_size = Total.of(@place.end) else fail TooLarge {}
-  Source.of_live(@file, (take @joined).into_tables(data_size), take @place)
+  (take @joined).into_tables(data_size)
 }
 
 // A block's header and tables, which both match their checksums.
@@ -197,13 +197,13 @@ fn Place.read_block(self, file: io.File, file_size: Size) -> Block? fails Damage
   tables_start = @end + header_size
   if tables_start > file_size { return none }
 
-  header = container.read_bytes(file, @end, header_size)
+  header = read_bytes(file, @end, header_size)
   if header.load_be32(16) != crc.crc32(@checksum, header[..16]) { fail Damage.bad_checksum }
   kind = Kind.all.first_where(each => header.starts_with(each.tag)) else fail Damage.bad_blocks
   tables_size = header.load_be64(4)
   if tables_size > file_size - tables_start { return none }
 
-  table_bytes = container.read_bytes(file, tables_start, Int(tables_size))
+  table_bytes = read_bytes(file, tables_start, Int(tables_size))
   if header.load_be32(12) != crc.crc32(0, table_bytes) { fail Damage.bad_checksum }
   Block { kind, header, table_bytes }
 }

@@ -33,7 +33,7 @@ fn state_of(bytes: [u8]) -> (Int, Bool, Int) {
   file = io.open("match")
   reader = Reader.open(file)
   is_finished = reader.is_finished
-  tables = reader.into_source().tables
+  tables = reader.into_tables()
   (Int(tables.length()), is_finished, Int(tables.data_size))
 }
 

@@ -8,16 +8,18 @@ import system
 import tasks
 import unix { FileInfo }
 import ./clips { Clip, Extra }
-import ./container { Source }
+import ./container
+import ./damage { Damage }
 import ./generator { ByteSupply, Wicket }
 import ./highlight { Refusal }
 import ./live
 import ./options { Command, Cut, Generate }
 import ./output { Lost, Taken }
-import ./tables as tables { Damage, Tables }
 import ./runs { TooLarge }
 import ./seconds { second_ms }
+import ./source { Opened, Source }
 import ./summary
+import ./tables { Tables }
 
 const poll_interval = 50ms  // How often a cut that's waiting looks for more seconds.
 
@@ -108,15 +110,15 @@ fn cut(path: Path, ranges: [Text], options: Cut) {
   claim never uses files except [files.read, output.save]
 
   // The source is the file that was named, and a cut that succeeds has been saved to --out.
-  claim before Source.read(file) { file.name == path.display() }
+  claim before container.read_outline(file) { file.name == path.display() }
   claim before live.Reader.open(file) { file.name == path.display() }
   claim before output.save(saved, _, _, _) { saved == options.out.path() }
   claim if succeeds { output.save returned _ }
 
   // What's written is the plan for this source, once.
-  claim container.write_highlight.calls.size <= 1
-  claim if succeeds { container.write_highlight returned _ }
-  claim before container.write_highlight(source, written, _) {
+  claim Source.write_highlight.calls.size <= 1
+  claim if succeeds { Source.write_highlight returned _ }
+  claim before Source.write_highlight(source, written, _) {
     any highlight.plan(from, _, _, _) returned planned {
       identical(from, source.tables) and identical(planned, written)
     }
@@ -150,7 +152,7 @@ fn cut(path: Path, ranges: [Text], options: Cut) {
 
   // An unfinished match is cut only once it has all the extra play, unless a language is missing.
   claim before highlight.plan(from, planned_clips, languages, extra) {
-    every live.Reader.into_source(reader) returned _ {
+    every live.Reader.into_tables(reader) returned _ {
       reader.is_finished
         or (every clip in planned_clips { clip.end + extra.after <= from.length() })
         or any code in languages { not reader.joined.languages().has(code) }
@@ -174,17 +176,12 @@ fn cut(path: Path, ranges: [Text], options: Cut) {
   }
 
   // A wait comes inside the save, so that an --out which can't be written is reported before it.
-  // If the source is overwritten meanwhile, its tables may not match its bytes, so nothing is
-  // saved. A live match may grow, so its Source looks out for that in a way of its own.
   file = io.open(path)
   var inputs: List<io.Stat> = [file.stat()]
   if list_file is some(list) { inputs.push(list.stat()) }
   _ = save(out, inputs, add => {
-    if live.is_live(file) {
-      write_cut(wait_for_ranges(file, path, wanted, options).into_source(), wanted, options, add)
-    } else {
-      file.fail_if_changed(() => write_cut(Source.read(file), wanted, options, add))
-    }
+    opened = open_when_recorded(file, path, wanted, options)
+    opened.with_unchanged_source(source => write_cut(source, wanted, options, add))
   })
 }
 
@@ -192,25 +189,39 @@ fn write_cut(source: Source, wanted: [Clip], options: Cut, add: fn([u8]) fails i
   languages = options.languages?.codes else source.tables.languages()
   extra = Extra { before: options.before.ms, after: options.after.ms }
   planned = highlight.plan(source.tables, wanted, languages, extra)
-  _ = container.write_highlight(source, planned, add)
+  _ = source.write_highlight(planned, add)
 }
 
-// Follows a live match until more play couldn't help the cut, or fails once --wait has run out.
-fn wait_for_ranges(file: io.File, path: Path, wanted: [Clip], options: Cut) -> live.Reader {
-  // So only a finished match is ever said to end before a range does, or cuts its extra play short.
-  claim if succeeds {
-    result.is_finished
-      or (every clip in wanted { clip.end + options.after.ms <= result.joined.length })
-      or (options.languages is some(asked)
-        and any code in asked.codes { not result.joined.languages().has(code) })
+// Only a live match has anything to wait for.
+fn open_when_recorded(file: io.File, path: Path, wanted: [Clip], options: Cut) -> Opened {
+  deadline = Clock.monotonic() + Duration.from_ms(options.wait.ms)
+  var opened = Opened.of(file)
+  if edit opened is :live(reader) {
+    wait_for_ranges(edit reader, path, wanted, options, deadline)
   }
 
-  deadline = Clock.monotonic() + Duration.from_ms(options.wait.ms)
-  var reader = live.Reader.open(file)
-  present = reader.joined.languages()
-  if options.languages is some(asked) and not asked.codes.all(code => present.has(code)) {
-    return reader
+  opened
+}
+
+// Follows a live match until more play couldn't help the cut, or fails at the deadline.
+fn wait_for_ranges(
+  edit reader: live.Reader,
+  path: Path,
+  wanted: [Clip],
+  options: Cut,
+  deadline: MonotonicTime,
+) {
+  // So only a finished match is ever said to end before a range does, or cuts its extra play short.
+  claim if succeeds {
+    reader.is_finished
+      or (every clip in wanted { clip.end + options.after.ms <= reader.joined.length })
+      or (options.languages is some(asked)
+        and any code in asked.codes { not reader.joined.languages().has(code) })
   }
+
+  file = reader.file
+  present = reader.joined.languages()
+  if options.languages is some(asked) and not asked.codes.all(code => present.has(code)) { return }
 
   while not reader.is_finished
       and wanted.first_where(clip => options.after.ms > reader.joined.length - clip.end)
@@ -229,8 +240,6 @@ fn wait_for_ranges(file: io.File, path: Path, wanted: [Clip], options: Cut) -> l
     if tasks.sleep(min(poll_interval, time_left)) is not :woke { fail file.error(:canceled) }
     reader.catch_up()
   }
-
-  reader
 }
 
 // Like `output.save`, but a signal to stop removes the unfinished file before it ends the program.
@@ -305,15 +314,8 @@ fn read_ranges(list: read io.File?, out: Path) -> List<Clip> {
 
 fn info(path: Path) {
   file = io.open(path)
-  description = if live.is_live(file) {
-    reader = live.Reader.open(file)
-    is_finished = reader.is_finished
-    summary.describe(reader.into_source().tables, is_finished)
-  } else {
-    summary.describe(Source.read(file).tables)
-  }
-
-  io.with_stdout(add => add(description))
+  source = Opened.of(file).into_source()
+  io.with_stdout(add => add(summary.describe(source.tables, source.is_finished)))
 }
 
 fn run(command: Command) {

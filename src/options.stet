@@ -1,8 +1,8 @@
 // The command line.
 import cli
 import ./clips
-import ./tables { Language }
 import ./runs { Positive }
+import ./tables { Language }
 
 // Cuts highlights from a cricket match, without decoding it.
 pub type Command =

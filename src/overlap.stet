@@ -2,8 +2,8 @@
 part proofs/overlap
 
 import ./chunks { later_chunks_begin_later, no_chunk_is_empty }
-import ./tables { Track }
 import ./runs { Total }
+import ./tables { Track }
 
 // The first chunk of a track that hasn't been visited yet. Keeping `bytes_before` from the chunk
 // before halves the searches of the table of sizes, which are most of the time that a cut takes.

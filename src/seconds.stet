@@ -1,8 +1,9 @@
 // Splits a match's tables into seconds, and joins seconds into the tables of what's been recorded.
 import ./chunks { Chunks, Layout }
-import ./tables { Damage, Language, Rate, Tables, Role, Track, can_be_roles, languages_of }
+import ./damage { Damage }
 import ./runs { Runs, TooLarge, Total }
 import ./samples { Samples, Window, per_tick }
+import ./tables { Language, Rate, Role, Tables, Track, can_be_roles, languages_of }
 
 pub const second_ms = 1000
 

@@ -6,10 +6,10 @@ import ./chunks {
   section_header_size,
 }
 import ./pieces { Piece }
-import ./tables { Tables, Track, chunks_are_sound }
 import ./runs { Runs, TooLarge, sums_grow }
 import ./samples { Window }
 import ./splice { Spliced, Stored, are_back_to_back, first_sample_of, is_splice }
+import ./tables { Tables, Track, chunks_are_sound }
 
 // Bytes to copy from the source's data section.
 pub data Span { offset: Int, size: Int }

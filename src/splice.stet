@@ -1,8 +1,8 @@
 // Rebuilds one track's sample tables and edit starts for a highlight.
 import ./pieces { Piece }
-import ./tables { Track }
 import ./runs { TooLarge, Total }
 import ./samples { Instant, Samples, Window }
+import ./tables { Track }
 
 // The source's samples for one piece, the index of their first copy in the highlight, and the
 // instant at which the highlight begins to show them.

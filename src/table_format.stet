@@ -6,10 +6,11 @@ import crc
 import cursor { Cursor }
 import leb128
 import ./chunks { Chunks }
-import ./tables as tables { Damage, Language, Rate, Tables, Role, Track }
+import ./damage { Damage }
 import ./runs { Positive, Run, Runs, Total, next_run_follows, runs_decide_items }
 import ./samples { Instant, Samples }
 import ./seconds { Channel, Part, Second, SecondLength }
+import ./tables { Language, Rate, Role, Tables, Track }
 
 const checksum_size = 4
 

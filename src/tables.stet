@@ -1,5 +1,6 @@
 // All the tables of one file, which may be a whole match or a highlight.
 import ./chunks { Chunks, later_chunks_begin_later, no_chunk_is_empty, section_header_size }
+import ./damage { Damage }
 import ./overlap { begins_after, no_chunks_overlap }
 import ./runs { Runs, Total }
 import ./samples { Instant, Samples }
@@ -47,20 +48,6 @@ pub spec fn has_sound_roles(tracks: [Track]) -> Bool {
   tracks.size > 0 and tracks[0].role is :picture and every later in 0..tracks.size {
     every earlier in 0..later { tracks[earlier].role != tracks[later].role }
   }
-}
-
-pub table Damage   | message: Str {
-  unknown_format   | "it isn't a match or a highlight file"
-  cut_short        | "it's cut short"
-  bad_sections     | "it doesn't consist of one table section and one data section"
-  bad_blocks       | "it doesn't consist of a list of tracks and then seconds, up to its last one"
-  bad_checksum     | "its tables don't match their checksum"
-  malformed_tables | "its tables are malformed"
-  bad_tracks       | "it doesn't have a picture track and then one track for each language"
-  bad_counts       | "a track's tables disagree about the number of samples"
-  bad_chunks       | "a track's chunks don't fit its samples or the data section"
-  shared_bytes     | "two of its chunks are on the same bytes"
-  bad_edits        | "its edit list is empty, or runs past the end of a track"
 }
 
 pub fn Tables.of(take edit_lengths: Runs, take tracks: List<Track>, data_size: Total) -> Tables
