@@ -18,18 +18,12 @@ pub data Highlight {
 pub type Refusal =
   | no_clips
   | past_the_end(clip: Clip, length: Int)
-  | not_recorded_yet(clip: Clip, length: Int)
-  | extra_not_recorded_yet(clip: Clip, length: Int)
   | missing_language(wanted: Language, present: List<Language>)
 
 pub fn Refusal.message(self) -> Text {
   match self {
     :no_clips => "there are no ranges to cut"
     :past_the_end(clip, length) => "{clip} runs past the end, at {format_time(length)}"
-    :not_recorded_yet(clip, length) =>
-      "{clip} isn't recorded yet: the match has reached {format_time(length)}"
-    :extra_not_recorded_yet(clip, length) =>
-      "the play after {clip} isn't recorded yet: the match has reached {format_time(length)}"
     :missing_language(wanted, []) => "there's no commentary in {wanted}, or in any language"
     :missing_language(wanted, present) =>
       "there's no commentary in {wanted}, only in {present.join(", ")}"

@@ -20,8 +20,7 @@ import ./seconds { second_ms }
 import ./source { Opened, Source }
 import ./summary
 import ./tables { Tables }
-
-const poll_interval = 50ms  // How often a cut that's waiting looks for more seconds.
+import ./waiting { NotRecorded }
 
 // Every command saves by the one way that spares a recording. A recorder then adds to its own file.
 claim never uses files except [files.read, output.save, io.File.write_at, io.File.sync]
@@ -180,7 +179,7 @@ fn cut(path: Path, ranges: [Text], options: Cut) {
   var inputs: List<io.Stat> = [file.stat()]
   if list_file is some(list) { inputs.push(list.stat()) }
   _ = save(out, inputs, add => {
-    opened = open_when_recorded(file, path, wanted, options)
+    opened = waiting.open_when_recorded(file, path, wanted, options)
     opened.with_unchanged_source(source => write_cut(source, wanted, options, add))
   })
 }
@@ -190,56 +189,6 @@ fn write_cut(source: Source, wanted: [Clip], options: Cut, add: fn([u8]) fails i
   extra = Extra { before: options.before.ms, after: options.after.ms }
   planned = highlight.plan(source.tables, wanted, languages, extra)
   _ = source.write_highlight(planned, add)
-}
-
-// Only a live match has anything to wait for.
-fn open_when_recorded(file: io.File, path: Path, wanted: [Clip], options: Cut) -> Opened {
-  deadline = Clock.monotonic() + Duration.from_ms(options.wait.ms)
-  var opened = Opened.of(file)
-  if edit opened is :live(reader) {
-    wait_for_ranges(edit reader, path, wanted, options, deadline)
-  }
-
-  opened
-}
-
-// Follows a live match until more play couldn't help the cut, or fails at the deadline.
-fn wait_for_ranges(
-  edit reader: live.Reader,
-  path: Path,
-  wanted: [Clip],
-  options: Cut,
-  deadline: MonotonicTime,
-) {
-  // So only a finished match is ever said to end before a range does, or cuts its extra play short.
-  claim if succeeds {
-    reader.is_finished
-      or (every clip in wanted { clip.end + options.after.ms <= reader.joined.length })
-      or (options.languages is some(asked)
-        and any code in asked.codes { not reader.joined.languages().has(code) })
-  }
-
-  file = reader.file
-  present = reader.joined.languages()
-  if options.languages is some(asked) and not asked.codes.all(code => present.has(code)) { return }
-
-  while not reader.is_finished
-      and wanted.first_where(clip => options.after.ms > reader.joined.length - clip.end)
-        is some(late) {
-    time_left = deadline - Clock.monotonic()
-    if time_left <= 0s {
-      reached = reader.joined.length
-      if late.end > reached { fail Refusal.not_recorded_yet(late, reached) }
-      fail Refusal.extra_not_recorded_yet(late, reached)
-    }
-
-    // A new recording replaces the file by name, and the one that's open may never grow again.
-    named = io.stat(path) else fail file.error(:missing)
-    if not named.is_same_file(file.stat()) { fail file.error(:changed) }
-
-    if tasks.sleep(min(poll_interval, time_left)) is not :woke { fail file.error(:canceled) }
-    reader.catch_up()
-  }
 }
 
 // Like `output.save`, but a signal to stop removes the unfinished file before it ends the program.
@@ -336,6 +285,7 @@ fn main() -> u8 {
     return match e {
       BadRequest(request) => report(2, request.message)
       Refusal(refusal) => report(if refusal is :no_clips { 2 } else { 1 }, refusal.message())
+      NotRecorded(late) => report(1, late.message())
       Taken(taken) => report(1, taken.message())
       Lost(lost) => report(1, lost.message())
       Damage(damage) => report(1, "can't read the input: {damage.message}")
