@@ -1,19 +1,18 @@
 // The commands, and the messages and exit codes for their failures.
 import cli
-import file_trees
 import io
 import random
 import sockets
 import system
 import tasks
-import unix { FileInfo }
 import ./clips { Clip, Extra }
 import ./container
 import ./damage { Damage }
 import ./generator { ByteSupply, Wicket }
 import ./highlight { Refusal }
+import ./inputs { Inputs }
 import ./live
-import ./options { Command, Cut, Generate }
+import ./options { BadRequest, Command, Cut, Generate }
 import ./output { Lost, Taken }
 import ./runs { TooLarge }
 import ./seconds { second_ms }
@@ -24,9 +23,6 @@ import ./waiting { NotRecorded }
 
 // Every command saves by the one way that spares a recording. A recorder then adds to its own file.
 claim never uses files except [files.read, output.save, io.File.write_at, io.File.sync]
-
-// The user asked for something that makes no sense, whatever the match holds.
-data BadRequest { message: Text }
 
 fn generate(options: Generate) {
   if not options.live and (options.speed is not none or options.until is not none) {
@@ -158,29 +154,13 @@ fn cut(path: Path, ranges: [Text], options: Cut) {
     }
   }
 
-  refuse_leftover(path)
-  if options.clips?.path() is some(list) { refuse_leftover(list) }
-
   out = options.out.path()
-  var wanted = ranges.map(range => parse_range(range))
-  var list_file: io.File? = none
-  if options.clips is some(list) {
-    list_file = open_list(list.path())
-    wanted += read_ranges(list_file, out)
-  }
-
-  if wanted.is_empty() { fail Refusal.no_clips }
-  if io.is_same_file(path, out) {
-    fail BadRequest { message: "--out is the file that's being cut" }
-  }
+  inputs = Inputs.open_or_refuse(path, ranges, options.clips, out)
 
   // A wait comes inside the save, so that an --out which can't be written is reported before it.
-  file = io.open(path)
-  var inputs: List<io.Stat> = [file.stat()]
-  if list_file is some(list) { inputs.push(list.stat()) }
-  _ = save(out, inputs, add => {
-    opened = waiting.open_when_recorded(file, path, wanted, options)
-    opened.with_unchanged_source(source => write_cut(source, wanted, options, add))
+  _ = save(out, inputs.stats(), add => {
+    opened = waiting.open_when_recorded(inputs.match_file, path, inputs.clips, options)
+    opened.with_unchanged_source(source => write_cut(source, inputs.clips, options, add))
   })
 }
 
@@ -209,58 +189,6 @@ fn save<E>(
   file
 }
 
-// A save clears the hidden file that a killed one left behind, so that can't be an input.
-fn refuse_leftover(input: Path) {
-  // Whatever else is wrong with the input is reported when it's opened.
-  real = io.real_path(input) catch e {
-    if e.reason is :missing { return }
-    input.display()
-  }
-
-  for path in [input.display(), real] { refuse_leftover_name(path) }
-}
-
-fn refuse_leftover_name(path: Str) {
-  name = path.cut_last('/').1 else path
-  if name.ends_with(".saving~") and file_trees.is_unfinished(name) {
-    fail BadRequest {
-      message: "\"{path}\" is named like an unfinished save, which the next save deletes: rename it",
-    }
-  }
-}
-
-fn parse_range(text: Str) -> Clip fails BadRequest {
-  Clip.parse(text) catch mistake {
-    fail BadRequest { message: "\"{text}\" isn't a range: {mistake.message}" }
-  }
-}
-
-// With no path, the list is standard input, which is only a file after `< file`.
-fn open_list(path: Path?) -> io.File? {
-  if path is some(list) { return io.open(list) }
-
-  redirected = try io.open_stdin()
-  if FileInfo.real_path_of(redirected.handle) is :ok(real) { refuse_leftover_name(real) }
-  redirected
-}
-
-// Reads standard input if there's no file.
-fn read_ranges(list: read io.File?, out: Path) -> List<Clip> {
-  claim if succeeds { clips.parse_list returned result }
-
-  if list is some(file) and io.stat(out) is some(saved) and file.stat().is_same_file(saved) {
-    fail BadRequest { message: "--out is the --clips file" }
-  }
-
-  reader = if list is some(file) { file.reader() } else { io.stdin() }
-  text = reader.read_all().utf8_lossy()
-  clips.parse_list(text) catch line {
-    fail BadRequest {
-      message: "line {line.number} of --clips isn't a range: {line.mistake.message}",
-    }
-  }
-}
-
 fn info(path: Path) {
   file = io.open(path)
   source = Opened.of(file).into_source()
@@ -284,7 +212,7 @@ fn main() -> u8 {
   run(command) catch e {
     return match e {
       BadRequest(request) => report(2, request.message)
-      Refusal(refusal) => report(if refusal is :no_clips { 2 } else { 1 }, refusal.message())
+      Refusal(refusal) => report(1, refusal.message())
       NotRecorded(late) => report(1, late.message())
       Taken(taken) => report(1, taken.message())
       Lost(lost) => report(1, lost.message())

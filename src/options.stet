@@ -13,6 +13,9 @@ pub type Command =
 
 pub Command is cli.Cli
 
+// The user asked for something that makes no sense, whatever the match holds. It exits with 2.
+pub data BadRequest { message: Text }
+
 pub data Generate {
   out: cli.File,  // where to write the match
   length: MatchTime = MatchTime { ms: 600_000 },  // how long it lasts
