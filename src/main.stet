@@ -2,27 +2,32 @@
 import cli
 import io
 import random
-import sockets
 import system
-import tasks
 import ./clips { Clip, Extra }
 import ./container
 import ./damage { Damage }
-import ./generator { ByteSupply, Wicket }
+import ./generator { Wicket }
 import ./highlight { Refusal }
 import ./inputs { Inputs }
 import ./live
 import ./options { BadRequest, Command, Cut, Generate }
-import ./output { Lost, Taken }
+import ./output { Taken }
+import ./recorder { Lost }
 import ./runs { TooLarge }
 import ./seconds { second_ms }
 import ./source { Opened, Source }
 import ./summary
-import ./tables { Tables }
 import ./waiting { NotRecorded }
 
-// Every command saves by the one way that spares a recording. A recorder then adds to its own file.
-claim never uses files except [files.read, output.save, io.File.write_at, io.File.sync]
+// Every command saves through output.stet, which spares a recording. A recorder then adds to its
+// own.
+claim never uses files except [
+  files.read,
+  output.save,
+  output.start_recording,
+  io.File.write_at,
+  io.File.sync,
+]
 
 fn generate(options: Generate) {
   if not options.live and (options.speed is not none or options.until is not none) {
@@ -37,55 +42,15 @@ fn generate(options: Generate) {
   tables = generator.invent_match(edit rng, options.length.ms, options.languages.codes)
   wickets = generator.invent_wickets(edit rng, options.length.ms)
   if options.live {
-    record(options, tables, wickets, ByteSupply(rng, tables.sample_bytes()))
+    recorder.record(options, tables, rng, (after, up_to) => print_wickets(wickets, after, up_to))
     return
   }
 
-  _ = save(options.out.path(), add => container.write_match(tables, add, () => {
+  output.save(options.out.path(), add => container.write_match(tables, add, () => {
     generator.invent_bytes(edit rng, tables.sample_bytes(), add)
   }))
 
   print_wickets(wickets, after: 0, up_to: tables.length())
-}
-
-// Once the first second has been saved, the file is a sound match wherever the program stops.
-fn record(options: Generate, tables: Tables, wickets: [Wicket], take supply: ByteSupply) {
-  out = options.out.path()
-  identity = generator.identity(options.seed, options.length.ms, options.languages.codes)
-  (opening, start) = live.opening(identity, seconds.channels_of(tables))
-  var place = start, growing: io.File? = none
-  stop = options.until?.ms else tables.length()
-  began = Clock.monotonic()
-  for index in 0..stop.ceil_div(second_ms) {
-    second = seconds.second_of(tables, index)
-    played = index * second_ms + second.length
-    samples = supply.next(Size(second.sample_bytes()))
-    before = copy place
-
-    // allow(slow-guard): it only loops over the tracks.
-    block = place.add_second(second, samples, is_last: played == tables.length())
-    if index > 0 and options.speed is some(speed) {
-      pause = began + Duration.from_ms(played) / speed - Clock.monotonic()
-      if pause > 0s { _ = tasks.sleep(pause) }
-    }
-
-    if index == 0 {
-      growing = save(out, is_recording: true, add => add(opening + block))
-    } else if growing is some(file) {
-      before.fail_if_overwritten(file)
-      file.write_at(before.end, block)
-    }
-
-    if growing is some(file) { output.fail_if_lost(file) }
-    print_wickets(wickets, after: index * second_ms, up_to: played)
-  }
-
-  if growing is some(file) {
-    file.sync() catch e {
-      output.fail_if_lost(file)
-      fail e
-    }
-  }
 }
 
 // Prints the wickets whose ranges end between two times.
@@ -101,13 +66,13 @@ fn print_wickets(wickets: [Wicket], after: Int, up_to: Int) {
 
 fn cut(path: Path, ranges: [Text], options: Cut) {
   // Nothing is saved over the file that's being cut.
-  claim before output.save(saved, _, _, _) { io.is_same_file(path, saved) returned false }
+  claim before output.save(saved, _, _) { io.is_same_file(path, saved) returned false }
   claim never uses files except [files.read, output.save]
 
   // The source is the file that was named, and a cut that succeeds has been saved to --out.
   claim before container.read_outline(file) { file.name == path.display() }
   claim before live.Reader.open(file) { file.name == path.display() }
-  claim before output.save(saved, _, _, _) { saved == options.out.path() }
+  claim before output.save(saved, _, _) { saved == options.out.path() }
   claim if succeeds { output.save returned _ }
 
   // What's written is the plan for this source, once.
@@ -158,7 +123,7 @@ fn cut(path: Path, ranges: [Text], options: Cut) {
   inputs = Inputs.open_or_refuse(path, ranges, options.clips, out)
 
   // A wait comes inside the save, so that an --out which can't be written is reported before it.
-  _ = save(out, inputs.stats(), add => {
+  output.save(out, inputs.stats(), add => {
     opened = waiting.open_when_recorded(inputs.match_file, path, inputs.clips, options)
     opened.with_unchanged_source(source => write_cut(source, inputs.clips, options, add))
   })
@@ -169,24 +134,6 @@ fn write_cut(source: Source, wanted: [Clip], options: Cut, add: fn([u8]) fails i
   extra = Extra { before: options.before.ms, after: options.after.ms }
   planned = highlight.plan(source.tables, wanted, languages, extra)
   _ = source.write_highlight(planned, add)
-}
-
-// Like `output.save`, but a signal to stop removes the unfinished file before it ends the program.
-fn save<E>(
-  out: Path,
-  inputs: [io.Stat] = [],
-  is_recording: Bool = false,
-  fill: fn(fn([u8]) fails io.Error) fails E | io.Error,
-) -> io.File? fails E | Taken | io.Error {
-  (file, received) = sockets.until_signal([:int, :term, :hup], 5s, () => {
-    output.save(out, inputs, is_recording, add => fill(bytes => {
-      if not tasks.yield_now() { fail io.error(out, :canceled) }
-      add(bytes)
-    }))
-  })
-
-  if received is some(signal) { Signals.exit_with_signal(signal) }
-  file
 }
 
 fn info(path: Path) {

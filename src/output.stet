@@ -4,6 +4,7 @@ import io
 import system { At, Disk, OpenFile, OpenMode }
 import tasks
 import unix { FileControl, FileInfo, Metadata }
+import ./signals
 
 const buffer_size = 1 << 16
 
@@ -22,141 +23,145 @@ pub fn Taken.message(self) -> Text {
   }
 }
 
-// Another program has taken a recording's last name.
-pub data Lost { name: Text }
-
-pub fn Lost.message(self) -> Text {
-  "\"{@name}\" was removed or replaced while it was being recorded, so the recording is lost"
-}
-
 data GivenUp {}
-
-// The name that --out led to when the save began, in its open folder.
-type Target { path: Path, name: List<u8>, folder: OpenFile }
 
 // Like `io.save_with`, but it looks at `out` once the new file is on the disk, just before the
 // rename. The library has no place for that, and its sync can take seconds.
 //
-// The caller has to keep `inputs` open, or a new file could be given the identity of one. For a
-// recording, this returns the file unless it's /dev/null, and no save replaces it until it's
-// closed.
+// The caller has to keep `inputs` open, or a new file could be given the identity of one.
 pub fn save<E>(
   out: Path,
-  inputs: [io.Stat],
-  is_recording: Bool,
+  inputs: [io.Stat] = [],
   fill: fn(fn([u8]) fails io.Error) fails E | io.Error,
-) -> io.File? fails E | Taken | io.Error {
+) fails E | Taken | io.Error {
+  signals.defer_during(() => match Draft.begin(out, inputs) {
+    some(draft) => draft.complete(inputs, stays_open: false, () => draft.write(fill))
+    none => fill(_ => fail_if_signaled(out))
+  })
+}
+
+// Saves the start of a recording, and returns its file, or none if `out` is /dev/null. No save
+// replaces the file until it's closed.
+pub fn start_recording(out: Path, start: [u8]) -> io.File? fails Taken | io.Error {
+  signals.defer_during(() => {
+    draft = Draft.begin(out, inputs: []) else return none
+    draft.complete(inputs: [], stays_open: true, () => {
+      if Disk.lock(draft.file.handle, recorder_byte, 1, :exclusive) is :failed(reason) {
+        fail draft.file.error(reason)
+      }
+
+      draft.write(add => add(start))
+    })
+
+    take draft.file
+  })
+}
+
+// A hidden file that's to replace `out`. It's in the open folder, and will take the name, that
+// `out` led to when the save began.
+type Draft { file: io.File, out: Path, folder: OpenFile, path: Path, name: List<u8> }
+
+// Returns none for /dev/null, which takes no draft. This also clears a killed save's leftover.
+fn Draft.begin(out: Path, inputs: [io.Stat]) -> Draft? fails Taken | io.Error {
   // This look only saves time, so any other failure can wait for the last one.
   _ = open_unless_taken(:path(out), :read, out, inputs) catch io.Error(_) { none }
 
   // A save that's given up finds out whether `out` can be saved. Only files and /dev/null can.
   io.save_with(out, _ => fail GivenUp {}) catch GivenUp(_) {}
-  if io.stat(out) is some(stat) and stat.kind is not :file {
-    fill(_ => {})
-    return none
-  }
+  if io.stat(out) is some(stat) and stat.kind is not :file { return none }
 
-  target = target_of(out)
-  draft = match Disk.draft(target.folder, target.name, :writable, none) {
-    :ok(handle) => io.File.of(handle, out.display())
+  path = file_details.resolve_link(out)
+  name = path.name() else fail io.error(out, :invalid)
+  folder = match Disk.open_to_change(:path(path)) {
+    :ok(handle) => handle
     :failed(reason) => fail io.error(out, reason)
   }
 
-  {
-    if is_recording and Disk.lock(draft.handle, recorder_byte, 1, :exclusive) is :failed(reason) {
-      fail draft.error(reason)
+  match Disk.draft(folder, name.bytes, :writable, none) {
+    :ok(handle) => Draft {
+      file: io.File.of(handle, out.display()),
+      out,
+      folder,
+      path,
+      name: name.bytes,
     }
+    :failed(reason) => fail io.error(out, reason)
+  }
+}
 
-    write(draft, fill)
-    draft.sync()
-    while not target.try_to_replace(draft, out, inputs, stays_open: is_recording) {
-      if tasks.sleep(1ms) is not :woke { fail draft.error(:canceled) }
+// Calls `write`, and gives the draft its name. If either fails, the draft is removed.
+fn Draft.complete<E>(self, inputs: [io.Stat], stays_open: Bool, write: fn() fails E | io.Error)
+    fails E | Taken | io.Error {
+  {
+    write()
+    @file.sync()
+    while not @try_to_replace(inputs, stays_open) {
+      if tasks.sleep(1ms) is not :woke { fail @file.error(:canceled) }
     }
   } catch e {
-    _ = Disk.unlink(draft.handle)
-    _ = Disk.close(draft.handle)
+    _ = Disk.unlink(@file.handle)
+    _ = Disk.close(@file.handle)
     fail e
   }
 
   // Some disks can't sync a folder, and nor can a user who may not read it.
-  if Disk.sync(target.folder, whole: true) is :failed(reason)
-      and reason is not :invalid | :unsupported {
-    fail draft.error(reason)
-  }
-
-  if is_recording { draft } else { none }
-}
-
-// A recording that has only been moved still has a name.
-pub fn fail_if_lost(recording: io.File) fails Lost | io.Error {
-  if file_details.metadata_of(recording).links == 0 {
-    _ = Disk.close(recording.handle)  // If it were dropped, the library would add its own warning.
-    fail Lost { name: recording.name }
+  if Disk.sync(@folder, whole: true) is :failed(reason) and reason is not :invalid | :unsupported {
+    fail @file.error(reason)
   }
 }
 
-fn target_of(out: Path) -> Target fails io.Error {
-  path = file_details.resolve_link(out)
-  name = path.name() else fail io.error(out, :invalid)
-  match Disk.open_to_change(:path(path)) {
-    :ok(folder) => Target { path, name: name.bytes, folder }
-    :failed(reason) => fail io.error(out, reason)
-  }
-}
-
-fn write<E>(file: io.File, fill: fn(fn([u8]) fails io.Error) fails E | io.Error)
-    fails E | io.Error {
+fn Draft.write<E>(self, fill: fn(fn([u8]) fails io.Error) fails E | io.Error) fails E | io.Error {
   var buffer = List<u8>(), written = 0
   fill(bytes => {
+    fail_if_signaled(@out)
     if buffer.size + bytes.size < buffer_size {
       buffer.extend(bytes)
       return
     }
 
-    file.write_at(written, buffer)
-    file.write_at(written + buffer.size, bytes)
+    @file.write_at(written, buffer)
+    @file.write_at(written + buffer.size, bytes)
     written += buffer.size + bytes.size
     buffer.clear()
   })
 
-  file.write_at(written, buffer)
+  @file.write_at(written, buffer)
+}
+
+// Reading and writing never wait, so a long copy has to look for a signal itself.
+fn fail_if_signaled(out: Path) fails io.Error {
+  if not tasks.yield_now() { fail io.error(out, :canceled) }
 }
 
 // Gives the draft this name, or returns false if another save is in the way. Saves take turns at a
 // file that's there, and take a free name only while it's free. So none replaces a recording that
 // has come since its look.
-fn Target.try_to_replace(
-  self,
-  draft: io.File,
-  out: Path,
-  inputs: [io.Stat],
-  stays_open: Bool,
-) -> Bool fails Taken | io.Error {
+fn Draft.try_to_replace(self, inputs: [io.Stat], stays_open: Bool) -> Bool fails Taken | io.Error {
   // These two differ if a link or a folder has changed since the save began.
   at: At = :in_parent(@folder.id(), @path)
-  _ = open_unless_taken(:path(out), :read, out, inputs)
-  replaced = open_unless_taken(at, :write, out, inputs)
+  _ = open_unless_taken(:path(@out), :read, @out, inputs)
+  replaced = open_unless_taken(at, :write, @out, inputs)
 
   // Where there's no lock to be had, or no name for the draft, the look has to be enough.
   if replaced is some(file) {
     if Disk.lock(file.handle, saver_byte, 1, :exclusive) is :failed(:busy) { return false }
     held = file_details.metadata_of(file)
-    if not (metadata_at(at, out) is some(named) and named.is_same_file(held)) { return false }
-  } else if FileInfo.real_path_of(draft.handle) is :ok(path) {
+    if not (metadata_at(at, @out) is some(named) and named.is_same_file(held)) { return false }
+  } else if FileInfo.real_path_of(@file.handle) is :ok(path) {
     from = system.raw_name_bytes(path.cut_last('/').1 else path)
     match FileControl.rename_new_in(@folder, from, @folder, @name) {
       :done => return true
-      :failed(:exists) => if (metadata_at(at, out)?.kind else :file) is :file { return false }
-      :failed(reason) => fail draft.error(reason)
+      :failed(:exists) => if (metadata_at(at, @out)?.kind else :file) is :file { return false }
+      :failed(reason) => fail @file.error(reason)
     }
   }
 
-  match Disk.publish(draft.handle, even_if_canceled: false, stays_open) {
+  match Disk.publish(@file.handle, even_if_canceled: false, stays_open) {
     :done => true
-    :failed(reason) => fail draft.error(reason)
-    :canceled => fail draft.error(:canceled)
-    :timed_out => fail draft.error(:busy)
-    else => fail draft.error(:other)
+    :failed(reason) => fail @file.error(reason)
+    :canceled => fail @file.error(:canceled)
+    :timed_out => fail @file.error(:busy)
+    else => fail @file.error(:other)
   }
 }
 
