@@ -57,6 +57,8 @@ pub fn start_recording(out: Path, start: [u8]) -> io.File? fails Taken | io.Erro
   })
 }
 
+// ## Writing a draft
+
 // A hidden file that's to replace `out`. It's in the open folder, and will take the name, that
 // `out` led to when the save began.
 type Draft { file: io.File, out: Path, folder: OpenFile, path: Path, name: List<u8> }
@@ -64,7 +66,7 @@ type Draft { file: io.File, out: Path, folder: OpenFile, path: Path, name: List<
 // Returns none for /dev/null, which takes no draft. This also clears a killed save's leftover.
 fn Draft.begin(out: Path, inputs: [io.Stat]) -> Draft? fails Taken | io.Error {
   // This look only saves time, so any other failure can wait for the last one.
-  _ = open_unless_taken(:path(out), :read, out, inputs) catch io.Error(_) { none }
+  fail_if_name_is_taken(out, inputs) catch io.Error(_) {}
 
   // A save that's given up finds out whether `out` can be saved. Only files and /dev/null can.
   io.save_with(out, _ => fail GivenUp {}) catch GivenUp(_) {}
@@ -95,7 +97,7 @@ fn Draft.complete<E>(self, inputs: [io.Stat], stays_open: Bool, write: fn() fail
   {
     write()
     @file.sync()
-    while not @try_to_replace(inputs, stays_open) {
+    while not @try_to_rename(inputs, stays_open) {
       if tasks.sleep(1ms) is not :woke { fail @file.error(:canceled) }
     }
   } catch e {
@@ -133,31 +135,62 @@ fn fail_if_signaled(out: Path) fails io.Error {
   if not tasks.yield_now() { fail io.error(out, :canceled) }
 }
 
-// Gives the draft this name, or returns false if another save is in the way. Saves take turns at a
-// file that's there, and take a free name only while it's free. So none replaces a recording that
-// has come since its look.
-fn Draft.try_to_replace(self, inputs: [io.Stat], stays_open: Bool) -> Bool fails Taken | io.Error {
-  // These two differ if a link or a folder has changed since the save began.
-  at: At = :in_parent(@folder.id(), @path)
-  _ = open_unless_taken(:path(@out), :read, @out, inputs)
-  replaced = open_unless_taken(at, :write, @out, inputs)
+// ## Giving a draft its name
+//
+// Saves take turns at a file that's there, and take a free name only while it's free. So none
+// replaces a recording that has come since its look. Each `try_to` returns false if another save
+// got in the way, and then it's time to look again.
 
-  // Where there's no lock to be had, or no name for the draft, the look has to be enough.
-  if replaced is some(file) {
-    if Disk.lock(file.handle, saver_byte, 1, :exclusive) is :failed(:busy) { return false }
-    held = file_details.metadata_of(file)
-    if not (metadata_at(at, @out) is some(named) and named.is_same_file(held)) { return false }
-  } else if FileInfo.real_path_of(@file.handle) is :ok(path) {
-    from = system.raw_name_bytes(path.cut_last('/').1 else path)
-    match FileControl.rename_new_in(@folder, from, @folder, @name) {
-      :done => return true
-      :failed(:exists) => if (metadata_at(at, @out)?.kind else :file) is :file { return false }
-      :failed(reason) => fail @file.error(reason)
-    }
+fn Draft.try_to_rename(self, inputs: [io.Stat], stays_open: Bool) -> Bool fails Taken | io.Error {
+  // `out` no longer leads to the target if a link or a folder has changed, so both get a look.
+  fail_if_name_is_taken(@out, inputs)
+  replaced =
+    open_regular_file(@target(), :write, @out) else return @try_to_take_free_name(stays_open)
+  fail_if_taken(replaced, inputs)
+  @try_to_replace(replaced, stays_open)
+}
+
+// The turn lasts until the caller closes `replaced`.
+fn Draft.try_to_replace(self, replaced: io.File, stays_open: Bool) -> Bool fails io.Error {
+  // If the lock fails in any other way, there are no turns to be had, and the look has to be
+  // enough.
+  if Disk.lock(replaced.handle, saver_byte, 1, :exclusive) is :failed(:busy) { return false }
+
+  // The save whose turn came before may have replaced the file since it was opened.
+  held = file_details.metadata_of(replaced)
+  if not (metadata_at(@target(), @out) is some(named) and named.is_same_file(held)) { return false }
+
+  @rename_over_anything(stays_open)
+  true
+}
+
+fn Draft.try_to_take_free_name(self, stays_open: Bool) -> Bool fails io.Error {
+  // The rename that refuses a taken name needs the draft's own name, which only /proc can tell.
+  // Without that, the look has to be enough.
+  :ok(draft_path) = FileInfo.real_path_of(@file.handle) else {
+    @rename_over_anything(stays_open)
+    return true
   }
 
+  draft_name = system.raw_name_bytes(draft_path.cut_last('/').1 else draft_path)
+  match FileControl.rename_new_in(@folder, draft_name, @folder, @name) {
+    :done => {}
+    :failed(:exists) => {
+      if (metadata_at(@target(), @out)?.kind else :file) is :file { return false }
+
+      // What has the name is no file, so it's no recording either. Another look would only take the
+      // name for free again, and the save would never end.
+      @rename_over_anything(stays_open)
+    }
+    :failed(reason) => fail @file.error(reason)
+  }
+
+  true
+}
+
+fn Draft.rename_over_anything(self, stays_open: Bool) fails io.Error {
   match Disk.publish(@file.handle, even_if_canceled: false, stays_open) {
-    :done => true
+    :done => {}
     :failed(reason) => fail @file.error(reason)
     :canceled => fail @file.error(:canceled)
     :timed_out => fail @file.error(:busy)
@@ -165,10 +198,27 @@ fn Draft.try_to_replace(self, inputs: [io.Stat], stays_open: Bool) -> Bool fails
   }
 }
 
+fn Draft.target(self) -> At { :in_parent(@folder.id(), @path) }
+
+// ## Looking at what's there
+
+fn fail_if_name_is_taken(out: Path, inputs: [io.Stat]) fails Taken | io.Error {
+  if open_regular_file(:path(out), :read, out) is some(file) { fail_if_taken(file, inputs) }
+}
+
+fn fail_if_taken(file: io.File, inputs: [io.Stat]) fails Taken | io.Error {
+  stat = file.stat()
+  if inputs.any(input => input.is_same_file(stat)) { fail Taken.is_input }
+  match Disk.is_locked(file.handle, recorder_byte, 1) {
+    :locked => fail Taken.being_recorded(file.name)
+    :unlocked | :failed(:unsupported) => {}  // No recorder starts on a disk without locks.
+    :failed(reason) => fail file.error(reason)
+  }
+}
+
 // Returns none unless there's a regular file. If it can't be opened to read or to write as asked,
-// the other will do.
-fn open_unless_taken(at: At, mode: OpenMode, out: Path, inputs: [io.Stat]) -> io.File?
-    fails Taken | io.Error {
+// the other will do. Messages call it `out`.
+fn open_regular_file(at: At, mode: OpenMode, out: Path) -> io.File? fails io.Error {
   if metadata_at(at, out)?.kind != :file { return none }
 
   var answer = Disk.open(at, mode, :default)
@@ -176,18 +226,10 @@ fn open_unless_taken(at: At, mode: OpenMode, out: Path, inputs: [io.Stat]) -> io
     answer = Disk.open(at, if mode is :read { :write } else { :read }, :default)
   }
 
-  file = match take answer {
+  match take answer {
     :ok(handle) => io.File.of(handle, out.display())
-    :failed(:missing) => return none
+    :failed(:missing) => none
     :failed(reason) => fail io.error(out, reason)
-  }
-
-  stat = file.stat()
-  if inputs.any(input => input.is_same_file(stat)) { fail Taken.is_input }
-  match Disk.is_locked(file.handle, recorder_byte, 1) {
-    :locked => fail Taken.being_recorded(out.display())
-    :unlocked | :failed(:unsupported) => file  // No recorder starts on a disk without locks.
-    :failed(reason) => fail file.error(reason)
   }
 }
 
