@@ -1,4 +1,8 @@
 // Saves to --out, unless that's a file which mustn't be replaced.
+//
+// Together, the claims say that a save changes only its own draft and --out, apart from the
+// leftovers that `Disk.draft` clears. Each step lists the operations that it may use, and says on
+// which files.
 import file_details
 import io
 import system { At, Disk, OpenFile, OpenMode }
@@ -23,8 +27,6 @@ pub fn Taken.message(self) -> Text {
   }
 }
 
-data GivenUp {}
-
 // Like `io.save_with`, but it looks at `out` once the new file is on the disk, just before the
 // rename. The library has no place for that, and its sync can take seconds.
 //
@@ -34,6 +36,11 @@ pub fn save<E>(
   inputs: [io.Stat] = [],
   fill: fn(fn([u8]) fails io.Error) fails E | io.Error,
 ) fails E | Taken | io.Error {
+  claim never uses files except [files.read, Draft.begin, Draft.write, Draft.complete]
+  claim before Draft.begin(path, _) { path == out }
+  claim before Draft.write(draft, _) { is_own(draft) }
+  claim before Draft.complete(draft, _, _, _) { is_own(draft) }
+
   signals.defer_during(() => match Draft.begin(out, inputs) {
     some(draft) => draft.complete(inputs, stays_open: false, () => draft.write(fill))
     none => fill(_ => fail_if_signaled(out))
@@ -43,6 +50,11 @@ pub fn save<E>(
 // Saves the start of a recording, and returns its file, or none if `out` is /dev/null. No save
 // replaces the file until it's closed.
 pub fn start_recording(out: Path, start: [u8]) -> io.File? fails Taken | io.Error {
+  claim never uses files except [files.read, Draft.begin, Disk.lock, Draft.write, Draft.complete]
+  claim before Draft.begin(path, _) { path == out }
+  claim before Draft.write(draft, _) { is_own(draft) }
+  claim before Draft.complete(draft, _, _, _) { is_own(draft) }
+
   signals.defer_during(() => {
     draft = Draft.begin(out, inputs: []) else return none
     draft.complete(inputs: [], stays_open: true, () => {
@@ -63,14 +75,42 @@ pub fn start_recording(out: Path, start: [u8]) -> io.File? fails Taken | io.Erro
 // `out` led to when the save began.
 type Draft { file: io.File, out: Path, folder: OpenFile, path: Path, name: List<u8> }
 
-// Returns none for /dev/null, which takes no draft. This also clears a killed save's leftover.
+// Returns none for /dev/null, which takes no draft.
 fn Draft.begin(out: Path, inputs: [io.Stat]) -> Draft? fails Taken | io.Error {
+  claim never uses files except [files.read, open_regular_file, fail_unless_savable, Draft.create]
+  claim before fail_unless_savable(path) { path == out }
+  claim before Draft.create(path) { path == out }
+  claim if succeeds and result is some(draft) {
+    any Draft.create(_) returned created { identical(created, draft) }
+  }
+
   // This look only saves time, so any other failure can wait for the last one.
   fail_if_name_is_taken(out, inputs) catch io.Error(_) {}
 
-  // A save that's given up finds out whether `out` can be saved. Only files and /dev/null can.
-  io.save_with(out, _ => fail GivenUp {}) catch GivenUp(_) {}
+  fail_unless_savable(out)
   if io.stat(out) is some(stat) and stat.kind is not :file { return none }
+  Draft.create(out)
+}
+
+data GivenUp {}
+
+// Only files and /dev/null can be saved. The library's save finds that out, and is then given up.
+fn fail_unless_savable(out: Path) fails io.Error {
+  claim never uses files except [io.save_with]
+  claim before io.save_with(path, _, _) { path == out }
+  claim Disk.publish never called
+
+  io.save_with(out, _ => fail GivenUp {}) catch GivenUp(_) {}
+}
+
+// This also clears a killed save's leftover.
+fn Draft.create(out: Path) -> Draft fails io.Error {
+  claim never uses files except [files.read, Disk.open_to_change, Disk.draft]
+  claim before Disk.draft(folder, name, _, _) { leads_to(out, folder, name) }
+  claim if succeeds {
+    leads_to(out, result.folder, result.name)
+      and any Disk.draft(_, _, _, _) returned :ok(made) { identical(made, result.file.handle) }
+  }
 
   path = file_details.resolve_link(out)
   name = path.name() else fail io.error(out, :invalid)
@@ -94,6 +134,27 @@ fn Draft.begin(out: Path, inputs: [io.Stat]) -> Draft? fails Taken | io.Error {
 // Calls `write`, and gives the draft its name. If either fails, the draft is removed.
 fn Draft.complete<E>(self, inputs: [io.Stat], stays_open: Bool, write: fn() fails E | io.Error)
     fails E | Taken | io.Error {
+  claim never uses files except [
+    files.read,
+    write,
+    open_regular_file,
+    Disk.lock,
+    io.File.sync,
+    Disk.sync,
+    Disk.unlink,
+    Disk.publish,
+    FileControl.rename_new_in,
+  ]
+
+  claim before Disk.unlink(file) { identical(file, @file.handle) }
+  claim before Disk.publish(file, _, _) { identical(file, @file.handle) }
+  claim before FileControl.rename_new_in(from_folder, from, to_folder, to) {
+    identical(from_folder, @folder)
+      and is_name_of(from, @file)
+      and identical(to_folder, @folder)
+      and to == @name
+  }
+
   {
     write()
     @file.sync()
@@ -113,6 +174,8 @@ fn Draft.complete<E>(self, inputs: [io.Stat], stays_open: Bool, write: fn() fail
 }
 
 fn Draft.write<E>(self, fill: fn(fn([u8]) fails io.Error) fails E | io.Error) fails E | io.Error {
+  claim never uses files except [files.read, Draft.write_at]
+
   var buffer = List<u8>(), written = 0
   fill(bytes => {
     fail_if_signaled(@out)
@@ -121,13 +184,21 @@ fn Draft.write<E>(self, fill: fn(fn([u8]) fails io.Error) fails E | io.Error) fa
       return
     }
 
-    @file.write_at(written, buffer)
-    @file.write_at(written + buffer.size, bytes)
+    @write_at(written, buffer)
+    @write_at(written + buffer.size, bytes)
     written += buffer.size + bytes.size
     buffer.clear()
   })
 
-  @file.write_at(written, buffer)
+  @write_at(written, buffer)
+}
+
+// This is apart from `write`, where a claim couldn't tell these calls from those of `fill`.
+fn Draft.write_at(self, at: Size, bytes: [u8]) fails io.Error {
+  claim never uses files except [io.File.write_at]
+  claim before io.File.write_at(file, _, _) { identical(file, @file) }
+
+  @file.write_at(at, bytes)
 }
 
 // Reading and writing never wait, so a long copy has to look for a signal itself.
@@ -219,6 +290,12 @@ fn fail_if_taken(file: io.File, inputs: [io.Stat]) fails Taken | io.Error {
 // Returns none unless there's a regular file. If it can't be opened to read or to write as asked,
 // the other will do. Messages call it `out`.
 fn open_regular_file(at: At, mode: OpenMode, out: Path) -> io.File? fails io.Error {
+  proved require mode is :read | :write
+
+  // Neither of those modes creates a file or empties one.
+  claim never uses files except [files.read, Disk.open]
+  claim before Disk.open(_, used, _) { used is :read | :write }
+
   if metadata_at(at, out)?.kind != :file { return none }
 
   var answer = Disk.open(at, mode, :default)
@@ -239,5 +316,30 @@ fn metadata_at(at: At, out: Path) -> Metadata? fails io.Error {
     :ok(metadata) => metadata
     :failed(:missing) => none
     :failed(reason) => fail io.error(out, reason)
+  }
+}
+
+// ## Which files are a save's own, for the claims
+
+spec fn is_own(draft: Draft) -> Bool {
+  any Draft.begin(_, _) returned some(begun) { identical(begun, draft) }
+}
+
+// Whether this is the folder and the name that `out` was found to lead to.
+spec fn leads_to(out: Path, folder: OpenFile, name: [u8]) -> Bool {
+  any file_details.resolve_link(link) returned path {
+    link == out
+      and path.name() is some(last)
+      and last.bytes == name
+      and any Disk.open_to_change(at) returned :ok(opened) {
+        identical(at, At.path(path)) and identical(opened, folder)
+      }
+  }
+}
+
+// Whether this is the last part of the path that the system gave for the file.
+spec fn is_name_of(name: [u8], file: io.File) -> Bool {
+  any FileInfo.real_path_of(asked) returned :ok(path) {
+    identical(asked, file.handle) and name == system.raw_name_bytes(path.cut_last('/').1 else path)
   }
 }
