@@ -4,8 +4,8 @@ import file_details
 import sim
 import unix
 import server/scenarios {
-  CommandResult, check_all_or_nothing, check_concurrent, main_host, read_file_bytes, run_command,
-  write_file,
+  CommandResult, HostProcess, check_all_or_nothing, check_concurrent, main_host, read_file_bytes,
+  run_command, write_file,
 }
 import ./fixtures
 import ./player
@@ -164,35 +164,58 @@ test "whatever fails, a highlight is written whole or not at all" with scenarios
 
 fn all_files() -> Map<Text, List<u8>> { main_host().edit_disk(disk => disk.files) }
 
+// Runs a command once for each of its file operations. Each run begins with `prepare`, and pauses
+// just before that operation for `interrupt`. Then `check` gets what both of them gave. A last run
+// is left alone, and has to succeed.
+fn at_each_file_operation<T>(
+  command: Str,
+  prepare: fn(),
+  interrupt: concurrent fn(HostProcess) -> T,
+  check: fn(CommandResult, T),
+) {
+  for operation in 1..=150 {
+    prepare()
+    process = scenarios.start_command(command)
+
+    // If `interrupt` has to wait its turn, the pause must end before a rename's limit of 30 s.
+    (ended, interrupted) = sim.pause_at_file_operation(
+      operation,
+      10s,
+      () => process.wait_for_exit(1m),
+      _ => interrupt(process),
+    )
+
+    exit_code = ended else panic("the command didn't end")
+    outcome = interrupted else {
+      expect exit_code == 0 and operation > 1
+      return
+    }
+
+    check(CommandResult { exit_code, stdout: process.stdout(), stderr: process.stderr() }, outcome)
+  }
+
+  panic("the command has more file operations than were tried")
+}
+
 test "a command that's told to stop leaves the files as they were, or finished" with scenarios {
   command = each("cut match 1-1.1 -o clip", "generate -o clip --length 1")
   signal: unix.SignalKind = each(:int, :term, :hup)
   with_match(() => {
     _ = output_of(command)
     finished = all_files()
-    for operation in 1..=100 {
-      write_file("clip", "old")
-      before = all_files()
-      process = scenarios.start_command(command)
-      (exit_code, signaled) = sim.pause_at_file_operation(
-        operation,
-        1m,
-        () => process.wait_for_exit(1m),
-        _ => process.signal(signal),
-      )
+    write_file("clip", "old")
+    before = all_files()
+    at_each_file_operation(
+      command,
+      prepare: () => write_file("clip", "old"),
+      interrupt: process => process.signal(signal),
+      check: (result, _) => {
+        expect result.exit_code == 128 + signal.number
+        expect all_files() == before or all_files() == finished
+      },
+    )
 
-      after = all_files()
-      expect after.keys().sorted() == ["clip", "match"]
-      if signaled is none {
-        expect exit_code == 0 and after == finished and operation > 1
-        return
-      }
-
-      expect exit_code == 128 + signal.number
-      expect after == before or after == finished
-    }
-
-    panic("the command has more file operations than were tried")
+    expect all_files() == finished and finished.keys().sorted() == ["clip", "match"]
   })
 }
 
@@ -286,29 +309,6 @@ test "info ends quietly when its reader goes away" with scenarios {
   })
 }
 
-test "a match that's overwritten during a cut never gives a mixed highlight" with scenarios {
-  with_match(() => {
-    _ = output_of("generate -o other --length 7 --seed 2")
-    _ = output_of("cut match 1-1.1 -o from_match")
-    _ = output_of("cut other 1-1.1 -o from_other")
-    operation = each(1..=50)
-    (result, overwritten) = sim.pause_at_file_operation(
-      operation,
-      1m,
-      () => run_command("cut match 1-1.1 -o clip"),
-      _ => write_file("match", bytes_of("other")),
-    )
-
-    if operation == 50 { expect overwritten is none }  // So no operation was left out.
-    if read_file_bytes("clip") is some(clip) {
-      expect result.exit_code == 0
-      expect clip == bytes_of("from_match") or clip == bytes_of("from_other")
-    } else {
-      expect result.exit_code == 1 and overwritten is not none
-    }
-  })
-}
-
 // ## Live matches
 
 test "a live match has the plain match's samples and wickets" with scenarios {
@@ -385,33 +385,25 @@ test "a recorder that's stopped leaves what was there, or what it has recorded" 
     _ = output_of("generate -o whole --live --length 3")
     whole = bytes_of("whole")
     var lengths = Set<Int>()
-    for operation in 1..=80 {
-      write_file("match", "old")
-      process = scenarios.start_command("generate -o match --live --length 3")
-      (exit_code, signaled) = sim.pause_at_file_operation(
-        operation,
-        1m,
-        () => process.wait_for_exit(1m),
-        _ => process.signal(signal),
-      )
+    at_each_file_operation(
+      "generate -o match --live --length 3",
+      prepare: () => write_file("match", "old"),
+      interrupt: process => process.signal(signal),
+      check: (result, _) => {
+        expect result.exit_code == 128 + signal.number
+        if signal != :kill { expect all_files().keys().sorted() == ["match", "whole"] }
 
-      left = bytes_of("match")
-      if left != "old".bytes {
-        count = player.blocks_of(left).size - 1
-        expect count > 0 and left == after_seconds(whole, count)
-        _ = lengths.add(count)
-      }
+        left = bytes_of("match")
+        if left != "old".bytes {
+          count = player.blocks_of(left).size - 1
+          expect count > 0 and left == after_seconds(whole, count)
+          _ = lengths.add(count)
+        }
+      },
+    )
 
-      if signal != :kill { expect all_files().keys().sorted() == ["match", "whole"] }
-      if signaled is none {
-        expect exit_code == 0 and left == whole and lengths.size == 3
-        return
-      }
-
-      expect exit_code == 128 + signal.number
-    }
-
-    panic("the command has more file operations than were tried")
+    expect bytes_of("match") == whole and lengths.size == 3
+    expect all_files().keys().sorted() == ["match", "whole"]
   })
 }
 
@@ -520,19 +512,35 @@ test "damage to a live match's last second stops even a cut of its first" with s
   })
 }
 
-// Runs a cut once for each of its file operations, with `match` set to `start`, and calls `change`
-// just before that operation. `check` gets the cut's result.
-fn change_during_cut(command: Str, start: [u8], change: concurrent fn(), check: fn(CommandResult)) {
-  for operation in 1..=150 {
-    write_file("match", start)
-    write_file("clip", "old")
-    (result, changed) =
-      sim.pause_at_file_operation(operation, 1m, () => run_command(command), _ => change())
-    if changed is none { return }
-    check(result)
-  }
+test "a match that's overwritten during a cut never gives a mixed highlight" with scenarios {
+  with_tool(() => {
+    _ = output_of("generate -o first --length 6")
+    _ = output_of("generate -o other --length 7 --seed 2")
+    for source in ["first", "other"] { _ = output_of("cut {source} 1-1.1 -o from_{source}") }
 
-  panic("the command has more file operations than were tried")
+    at_each_file_operation(
+      "cut match 1-1.1 -o clip",
+      prepare: () => {
+        write_file("match", bytes_of("first"))
+        scenarios.remove_file("clip")
+      },
+      interrupt: _ => write_file("match", bytes_of("other")),
+      check: (result, _) => if read_file_bytes("clip") is some(clip) {
+        expect result.exit_code == 0
+        expect clip == bytes_of("from_first") or clip == bytes_of("from_other")
+      } else {
+        expect result.exit_code == 1
+      },
+    )
+
+    expect bytes_of("clip") == bytes_of("from_first")
+  })
+}
+
+// Sets what `match` holds, and puts an old highlight in `clip`.
+fn reset_match_and_clip(bytes: [u8]) {
+  write_file("match", bytes)
+  write_file("clip", "old")
 }
 
 // Adds to `match`, or overwrites it, without making a new file.
@@ -550,11 +558,11 @@ test "a live match may grow at any point of a cut" with scenarios {
     _ = output_of("generate -o whole --live --length 6")
     whole = bytes_of("whole")
     size = after_seconds(whole, 2).size + each(0, 10, 30, 1000)
-    change_during_cut(
+    at_each_file_operation(
       "cut match 0.5-2 -o clip",
-      whole[..size],
-      () => write_in_place(size, whole[size..]),
-      result => {
+      prepare: () => reset_match_and_clip(whole[..size]),
+      interrupt: _ => write_in_place(size, whole[size..]),
+      check: (result, _) => {
         expect result == CommandResult {} and bytes_of("clip") == bytes_of("expected")
       },
     )
@@ -569,11 +577,11 @@ test "a live match that's overwritten during a cut never gives a mixed highlight
     for source in ["first", "other"] { _ = output_of("cut {source} 0.5-3 -o from_{source}") }
 
     var refusals = 0
-    change_during_cut(
+    at_each_file_operation(
       "cut match 0.5-3 -o clip",
-      bytes_of("first"),
-      () => write_in_place(0, bytes_of("other")),
-      result => {
+      prepare: () => reset_match_and_clip(bytes_of("first")),
+      interrupt: _ => write_in_place(0, bytes_of("other")),
+      check: (result, _) => {
         if result.exit_code == 0 {
           expect bytes_of("clip") == bytes_of("from_first")
             or bytes_of("clip") == bytes_of("from_other")
@@ -1078,31 +1086,9 @@ test "a match that's moved to --out as a wait ends is left alone" with scenarios
   })
 }
 
-// Runs a command once for each of its file operations, and calls `change` just before that one.
-// Returns how many of those runs `is_harmed` objects to.
-fn count_harmful_moments<T>(
-  command: Str,
-  prepare: fn(),
-  change: concurrent fn() -> T,
-  is_harmed: fn(CommandResult, T) -> Bool,
-) -> Int {
-  var count = 0
-  for operation in 1..=150 {
-    prepare()
-
-    // If `change` has to wait its turn, the pause must end before a rename's limit of 30 s.
-    (result, changed) =
-      sim.pause_at_file_operation(operation, 10s, () => run_command(command), _ => change())
-    made = changed else {
-      expect result.exit_code == 0 and operation > 1
-      return count
-    }
-
-    if is_harmed(result, made) { count += 1 }
-  }
-
-  panic("the command has more file operations than were tried")
-}
+// Whether the highlight had been saved when an input was moved, and whether that input was then
+// lost.
+data Moved { is_saved: Bool, is_lost: Bool }
 
 test "an input that's moved to --out is safe until the highlight's own rename" with scenarios {
   form = each("", "--live")
@@ -1111,19 +1097,31 @@ test "an input that's moved to --out is safe until the highlight's own rename" w
   with_tool(() => {
     _ = output_of("generate -o whole --length 2 {form}")
     original = if input.display() == "match" { bytes_of("whole") } else { copy "1-1.1\n".bytes }
-    losses = count_harmful_moments(
+    var moments = List<Moved>()
+    at_each_file_operation(
       "cut match --clips list -o clip",
-      () => {
-        write_file("match", bytes_of("whole"))
+      prepare: () => {
+        reset_match_and_clip(bytes_of("whole"))
         write_file("list", "1-1.1\n")
-        write_file("clip", "old")
         if not has_old_highlight { scenarios.remove_file("clip") }
       },
-      () => move(input, "clip"),
-      (_, _) => bytes_of("clip") != original,
+      interrupt: _ => {
+        is_saved = read_file_bytes("clip") is some(clip) and clip != "old".bytes
+        move(input, "clip")
+        is_saved
+      },
+      check: (_, is_saved) => moments.push(Moved {
+        is_saved,
+        is_lost: bytes_of("clip") != original,
+      }),
     )
 
-    expect losses <= 1
+    // The one loss that's allowed is the race that README.md names: the input is moved over an old
+    // highlight after the cut's last look, so that the very next operation is the cut's rename.
+    just_before_rename = moments.find_last_where(moment => not moment.is_saved)
+    for at, moment in moments {
+      if moment.is_lost { expect has_old_highlight and at == just_before_rename }
+    }
   })
 }
 
@@ -1208,14 +1206,14 @@ test "a recording is safe from the moment that it has its name" with scenarios {
   with_tool(() => {
     _ = output_of("generate -o plain --length 2")
     _ = output_of("generate -o whole --length 3 --live")
-    losses = count_harmful_moments(
+    at_each_file_operation(
       "generate -o match --length 3 --live",
-      () => write_file("match", "old"),
-      () => run_command("{saver} match"),
-      (result, _) => result.exit_code != 0 or bytes_of("match") != bytes_of("whole"),
+      prepare: () => write_file("match", "old"),
+      interrupt: _ => run_command("{saver} match"),
+      check: (result, _) => {
+        expect result.exit_code == 0 and bytes_of("match") == bytes_of("whole")
+      },
     )
-
-    expect losses == 0
   })
 }
 
@@ -1259,28 +1257,25 @@ test "a recording that begins at any moment of another command isn't replaced" w
   with_tool(() => {
     _ = output_of("generate -o plain --length 2")
     _ = output_of("generate -o whole --length 2 --live")
-    losses = count_harmful_moments(
+    at_each_file_operation(
       "{saver} match",
-      () => {
+      prepare: () => {
         write_file("match", "old")
         if not has_old_file { scenarios.remove_file("match") }
       },
-      () => {
+      interrupt: _ => {
         recorder = scenarios.start_command("generate -o match --length 2 --live --speed 1")
         scenarios.wait(500ms)
         recorder
       },
-      (result, recorder) => if recorder.wait_for_exit(1m) == 0 {
-        bytes_of("match") != bytes_of("whole")
+      check: (result, recorder) => if recorder.wait_for_exit(1m) == 0 {
+        expect bytes_of("match") == bytes_of("whole")
       } else {
         // Only another recorder that got there first may stop it.
-        recorder.stderr() != being_recorded("match").stderr
-          or not saver.contains("--live")
-          or result.exit_code != 0
+        expect recorder.stderr() == being_recorded("match").stderr
+        expect saver.contains("--live") and result.exit_code == 0
       },
     )
-
-    expect losses == 0
   })
 }
 
