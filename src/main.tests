@@ -224,10 +224,14 @@ test "a cut beside another command acts as if one ran after the other" with scen
   with_match(() => check_concurrent("cut match 1-1.1 -o clip", other))
 }
 
+// Returns ranges of milliseconds as a command line has them.
+fn spelled(ranges: [(Int, Int)]) -> Text {
+  ranges.map(((start, end)) => "{Clip { start, end }}").join(" ")
+}
+
 // Cuts ranges of milliseconds, and has the plain player check every millisecond of the result.
 fn cut_and_play(source: Str, out: Str, ranges: [(Int, Int)], languages: [Text]) {
-  words = ranges.map(((start, end)) => "{Clip { start, end }}").join(" ")
-  _ = output_of("cut {source} {words} -o {out} --languages {languages.join(",")}")
+  _ = output_of("cut {source} {spelled(ranges)} -o {out} --languages {languages.join(",")}")
   player.expect_highlight(bytes_of(out), bytes_of(source), ranges, languages)
 }
 
@@ -475,9 +479,8 @@ test "wherever a live match stops, a cut of it is that of the plain match" (seed
 
     reached = min(count * 1000, length)
     ranges = random_ranges(edit rng, 3, reached, longest: reached) + [(reached - 1, reached)]
-    words = ranges.map(((start, end)) => "{Clip { start, end }}").join(" ")
     for source in ["plain", "live"] {
-      _ = output_of("cut {source} {words} --languages {languages} -o from_{source}")
+      _ = output_of("cut {source} {spelled(ranges)} --languages {languages} -o from_{source}")
     }
 
     expect bytes_of("from_live") == bytes_of("from_plain")
@@ -615,24 +618,46 @@ fn while_recording(scene: fn()) {
   })
 }
 
-test "several cuts wait at once, and each begins when its ranges are recorded" with scenarios {
-  cases = [("0-1", 100ms), ("1-2", 500ms), ("2-3.001 0-1", 2s), ("5-5.5", 1500ms)]
+// Starts all these cuts at once, 1.5 s into a recording. They're looked at soon after that, and
+// soon after later seconds are written. Each is given with the first look that finds it ended.
+fn expect_cuts_to_wait(cases: [(Str, Duration)]) {
   while_recording(() => {
+    began = Clock.monotonic() - 1500ms
     cuts = List.filled_by(cases.size, i => {
       scenarios.start_command("cut match {cases[i].0} --wait 1:00 -o clip{i}")
     })
 
-    for i, (_, pause) in cases {
-      expect cuts[i].exit_code() is none
-      scenarios.wait(pause)
-      expect cuts[i].exit_code() == 0
+    expect cuts.all(cut => cut.exit_code() is none)
+    for now in [1600ms, 2100ms, 3100ms, 4100ms, 5600ms] {
+      scenarios.wait(began + now - Clock.monotonic())
+      for i, (_, due) in cases {
+        expect cuts[i].exit_code() == if due <= now { 0 } else { none }
+      }
     }
 
-    for i, (ranges, _) in cases {
-      _ = output_of("cut plain {ranges} -o expected")
+    for i, (arguments, _) in cases {
+      _ = output_of("cut plain {arguments} -o expected")
       expect bytes_of("clip{i}") == bytes_of("expected")
     }
   })
+}
+
+test "several cuts wait at once, and each begins when its ranges are recorded" with scenarios {
+  expect_cuts_to_wait([
+    ("0-1", 1600ms),
+    ("1-2", 2100ms),
+    ("2-3.001 0-1", 4100ms),
+    ("5-5.5", 5600ms),
+  ])
+}
+
+test "cuts wait for their extra play, or for the match to finish without it" with scenarios {
+  expect_cuts_to_wait([
+    ("0.5-1 --after 1", 2100ms),
+    ("0.5-1 --after 1.001", 3100ms),
+    ("0.5-1 --after 3", 4100ms),
+    ("0.5-1 --after 100:00:00", 5600ms),
+  ])
 }
 
 // Runs a command that has to be refused after about so long, and to leave `clip` as it was.
@@ -830,9 +855,8 @@ fn widen_and_play(edit rng: random.Rng, source: Str, out: Str, length: Int) -> I
   ranges = random_ranges(edit rng, rng.between(1, 3), length, longest: 30)
   before = rng.below(40)
   after = rng.below(40)
-  words = ranges.map(((start, end)) => "{Clip { start, end }}").join(" ")
   extra = "--before {clips.format_time(before)} --after {clips.format_time(after)}"
-  _ = output_of("cut {source} {words} {extra} -o {out}")
+  _ = output_of("cut {source} {spelled(ranges)} {extra} -o {out}")
 
   var shown = copy ranges
   for edit range in shown {
@@ -886,27 +910,6 @@ test "where a live match has got to is never taken for its end" with scenarios {
     expect run_command("cut live 2-3.001 --before 1 --after 1 -o clip")
       == refusal("0:00:02.000-0:00:03.001 {yet}")
     expect bytes_of("clip") == bytes_of("expected")
-  })
-}
-
-test "cuts wait for their extra play, or for the match to finish without it" with scenarios {
-  cases = [("1", 500ms), ("1.001", 1s), ("3", 1s), ("100:00:00", 1500ms)]
-  while_recording(() => {
-    cuts = List.filled_by(cases.size, i => {
-      scenarios.start_command("cut match 0.5-1 --after {cases[i].0} --wait 1:00 -o clip{i}")
-    })
-
-    scenarios.wait(100ms)
-    for i, (_, pause) in cases {
-      expect cuts[i].exit_code() is none
-      scenarios.wait(pause)
-      expect cuts[i].exit_code() == 0
-    }
-
-    for i, (after, _) in cases {
-      _ = output_of("cut plain 0.5-1 --after {after} -o expected")
-      expect bytes_of("clip{i}") == bytes_of("expected")
-    }
   })
 }
 
