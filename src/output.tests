@@ -21,6 +21,82 @@ fn being_recorded(name: Str) -> CommandResult {
   refusal("\"{name}\" is being recorded, so it's left alone")
 }
 
+// ## No other file changes
+//
+// The claims say which file each operation is given. These tests try what the library then does.
+
+// Their names are as near to those of `folder/clip` and its drafts as they can be.
+const bystanders: List<Text> = [
+  "clip",
+  ".clip.0123456789abcdef.saving~",
+  "folder/clip~",
+  "folder/clip.0123456789abcdef.saving~",
+  "folder/.clip",
+  "folder/.clip.saving~",
+  "folder/below/clip",
+]
+
+// Unlike `all_files`, this leaves out a removed file that a killed command still had open, which
+// the simulated disk keeps under a made-up key.
+fn listed_files() -> Map<Text, List<u8>> {
+  entries = main_host().run_function(() => io.walk(".", _ => true))
+  files = entries.filter(entry => entry.stat.kind is :file)
+  Map.of(files, entry => (entry.name, bytes_of(entry.name)))
+}
+
+// Starts a cut that waits, and kills it. That leaves a real leftover beside `out`.
+fn leave_leftover(out: Str) {
+  process = scenarios.start_command("cut unfinished 1-2 --wait 1:00 -o {out}")
+  scenarios.wait(100ms)
+  process.signal(:kill)
+  expect process.wait_for_exit(1s) is not none
+}
+
+test "however a save ends, it changes only --out, its draft and leftovers of that name"
+    with scenarios {
+  saver = each(savers)
+  out = each("folder/clip", "link")
+  signal: unix.SignalKind = each(:term, :kill)
+  with_tool(() => {
+    _ = output_of("generate -o plain --length 2")
+    _ = output_of("generate -o unfinished --length 2 --live --until 1")
+    for name in bystanders { write_file(name, "bystander") }
+    main_host().run_function(() => file_details.make_symlink("folder/clip", at: "link"))
+    leave_leftover("folder/other")
+    others = listed_files()
+    leave_leftover("folder/clip")
+    expect others.any((name, _) => name.starts_with("folder/.other."))
+    expect listed_files().size == others.size + 1
+
+    at_each_file_operation(
+      "{saver} {out}",
+      prepare: () => write_file("folder/clip", "old"),
+      interrupt: process => process.signal(signal),
+      check: (_, _) => {
+        var left = listed_files()
+        left.retain((name, _) => others.has(name) or not name.starts_with("folder/.clip."))
+        _ = left.swap_remove("folder/clip")
+        expect left == others
+      },
+    )
+
+    var left = listed_files()
+    expect left.swap_remove("folder/clip") is some(saved) and saved.starts_with("CRIC")
+    expect left == others
+  })
+}
+
+test "a save doesn't write into the file that it replaces" with scenarios {
+  saver = each(savers)
+  with_tool(() => {
+    _ = output_of("generate -o plain --length 2")
+    write_file("clip", "old")
+    main_host().run_function(() => file_details.make_hard_link("clip", at: "twin"))
+    _ = output_of("{saver} clip")
+    expect bytes_of("clip").starts_with("CRIC") and bytes_of("twin") == "old".bytes
+  })
+}
+
 // ## Whole or not at all
 
 test "whatever fails, a match is written whole or not at all" with scenarios {
