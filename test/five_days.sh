@@ -1,6 +1,7 @@
 #!/bin/sh
 # Cuts a five-day Test match, which is 30 hours of play. It needs about 1 GB of disk.
 set -eu
+. "$(dirname "$0")/helpers.sh"
 
 "$PROGRAM" generate -o match.crk --length 30:00:00 --languages en > wickets.txt
 
@@ -31,12 +32,7 @@ grep -qx 'plays for 2:46:39.917' info.txt
 mkdir stopped
 "$PROGRAM" cut match.crk 0-30:00:00 0-30:00:00 -o stopped/twice.crk &
 cutting=$!
-until [ -n "$(find stopped -type f -size +0)" ]; do
-  kill -0 "$cutting"
-  sleep 0.01
-done
+wait_until "$cutting" '[ -n "$(find stopped -type f -size +0)" ]'
 kill -TERM "$cutting"
-code=0
-wait "$cutting" || code=$?
-left=$(ls -A stopped)
-[ "$code" = 143 ] && [ -z "$left" ] || { echo "exit code $code, and it left '$left'"; exit 1; }
+expect_exit 143 wait "$cutting"
+[ -z "$(ls -A stopped)" ] || fail "the stopped cut left $(ls -A stopped)"

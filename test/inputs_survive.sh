@@ -1,6 +1,7 @@
 #!/bin/sh
 # A cut never replaces one of its inputs, however the input and --out are each named.
 set -eu
+. "$(dirname "$0")/helpers.sh"
 
 "$PROGRAM" generate -o match --length 3 > /dev/null
 echo 1-2 > list
@@ -20,12 +21,8 @@ try_cut() {
   input=$1
   shift
   for out in $(names_of "$input"); do
-    code=0
-    "$PROGRAM" cut "$@" -o "$out" < "$input" 2> err || code=$?
-    if [ "$code" != 2 ] || ! grep -q -- '--out is the' err || ! cmp -s "$out" "$input.before"; then
-      echo "cut $* -o $out < $input wasn't refused: exit code $code $(cat err)"
-      exit 1
-    fi
+    expect_refusal 2 '--out is the' cut "$@" -o "$out" < "$input"
+    cmp -s "$out" "$input.before" || fail "cut $* -o $out < $input changed its input"
   done
 
   cp "$input" copy

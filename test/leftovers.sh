@@ -1,8 +1,8 @@
 #!/bin/sh
 # A cut never deletes an input that a killed save left behind, however the input and --out are named.
 set -eu
+. "$(dirname "$0")/helpers.sh"
 
-fail() { echo "$1"; exit 1; }
 hidden_files() { find saves -name '.*' | sort; }
 
 "$PROGRAM" generate -o match --length 3 > /dev/null
@@ -19,10 +19,7 @@ for name in k k k "$long"; do
   "$PROGRAM" cut unfinished 1-2 --wait 30 -o "saves/$name" &
   cuts="$cuts $!"
   count=$((count + 1))
-  until [ "$(hidden_files | wc -l)" = "$count" ]; do
-    kill -0 $!
-    sleep 0.01
-  done
+  wait_until $! '[ "$(hidden_files | wc -l)" = "$count" ]'
 done
 kill -KILL $cuts
 wait
@@ -31,12 +28,10 @@ leftovers=$(hidden_files)
 # Runs a cut, with the leftover as its standard input too. It has to be refused for every --out.
 try_cut() {
   for out in saves/k out.soft "saves/$long" "$leftover" other absent/other; do
-    code=0
-    "$PROGRAM" cut "$@" -o "$out" < "$leftover" 2> err || code=$?
+    expect_refusal 2 rename cut "$@" -o "$out" < "$leftover"
     cmp -s "$leftover" "$input" && [ "$(hidden_files)" = "$leftovers" ] ||
       fail "cut $* -o $out lost a file"
-    [ "$code" = 2 ] && grep -q rename err && [ ! -e saves/k ] && [ ! -e other ] ||
-      fail "cut $* -o $out wasn't refused: exit code $code $(cat err)"
+    [ ! -e saves/k ] && [ ! -e other ] || fail "cut $* -o $out saved a file"
   done
 }
 

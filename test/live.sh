@@ -1,9 +1,9 @@
 #!/bin/sh
 # Cuts matches while they're really being recorded, and then one of 30 hours. It needs 2 GB of disk.
 set -eu
+. "$(dirname "$0")/helpers.sh"
 
 now_ms() { echo $(($(date +%s%N) / 1000000)); }
-fail() { echo "$1"; exit 1; }
 
 # Each wicket is cut, with no wait, as soon as its line is printed.
 "$PROGRAM" generate -o plain.crk --length 2:00 > wickets.txt
@@ -22,13 +22,9 @@ cmp wickets.txt printed.txt
 "$PROGRAM" generate -o killed.crk --length 10:00 --live --speed 10 > /dev/null &
 recorder=$!
 trap 'kill -KILL "$recorder" 2> /dev/null || true' EXIT
-until [ -e killed.crk ]; do
-  kill -0 "$recorder"
-  sleep 0.01
-done
+wait_until "$recorder" '[ -e killed.crk ]'
 "$PROGRAM" cut killed.crk 3-8 --wait 30 -o waited.crk
-kill -KILL "$recorder"
-wait "$recorder" 2> /dev/null || true
+kill_and_wait "$recorder"
 trap - EXIT
 "$PROGRAM" cut plain.crk 3-8 -o from_plain.crk
 cmp waited.crk from_plain.crk

@@ -1,27 +1,18 @@
 #!/bin/sh
 # Real recorders and other commands contend for one --out.
 set -eu
-
-fail() { echo "$1"; exit 1; }
+. "$(dirname "$0")/helpers.sh"
 
 # Starts a recording that would last for a minute, and waits for its file.
 start_recorder() {
-  "$PROGRAM" generate --live --length 10:00 --speed 10 -o "$1" > printed 2> recorder.err &
+  recording=$1
+  "$PROGRAM" generate --live --length 10:00 --speed 10 -o "$recording" > printed 2> recorder.err &
   recorder=$!
-  until [ -e "$1" ]; do
-    kill -0 "$recorder"
-    sleep 0.01
-  done
+  wait_until "$recorder" '[ -e "$recording" ]'
 }
 
 recorder=
 trap 'kill -KILL $recorder 2> /dev/null || true' EXIT
-
-expect_refusal() {
-  code=0
-  "$PROGRAM" "$@" > /dev/null 2> err || code=$?
-  [ "$code" = 1 ] && grep -q 'being recorded' err || fail "$*: exit code $code $(cat err)"
-}
 
 "$PROGRAM" generate --length 3 -o plain > /dev/null
 
@@ -30,9 +21,9 @@ start_recorder match
 ln -s match soft
 ln match hard
 for out in match "$PWD/match" soft hard; do
-  expect_refusal generate -o "$out"
-  expect_refusal generate --live -o "$out"
-  expect_refusal cut plain 1-2 -o "$out"
+  expect_refusal 1 'being recorded' generate -o "$out"
+  expect_refusal 1 'being recorded' generate --live -o "$out"
+  expect_refusal 1 'being recorded' cut plain 1-2 -o "$out"
 done
 [ match -ef hard ] || fail "the recording was replaced"
 rm hard
@@ -42,8 +33,7 @@ leftover=.k.af63e64c8601fd8a.saving~
 mv match "$leftover"
 "$PROGRAM" cut plain 1-2 -o k
 mv "$leftover" match
-kill -KILL "$recorder"
-wait "$recorder" 2> /dev/null || true
+kill_and_wait "$recorder"
 "$PROGRAM" cut plain 1-2 -o match
 
 # A recorder goes on if its file is moved, and stops with one plain line if it's removed or replaced.
@@ -51,35 +41,27 @@ for loss in 'rm moved' 'mv match moved'; do
   start_recorder recording
   mv recording moved
   size=$(wc -c < moved)
-  until [ "$(wc -c < moved)" -gt $((size + 30000)) ]; do
-    kill -0 "$recorder"
-    sleep 0.01
-  done
+  wait_until "$recorder" '[ "$(wc -c < moved)" -gt $((size + 30000)) ]'
 
   $loss
-  code=0
-  wait "$recorder" || code=$?
-  [ "$code" = 1 ] && [ "$(wc -l < recorder.err)" = 1 ] && grep -q 'removed or replaced' recorder.err ||
-    fail "after $loss: exit code $code $(cat recorder.err)"
+  expect_exit 1 wait "$recorder"
+  expect_text recorder.err 'removed or replaced'
+  [ "$(wc -l < recorder.err)" = 1 ] || fail "after $loss: $(cat recorder.err)"
 done
 
 # A cut saves where its --out led when it began, so that's where it has to look.
 "$PROGRAM" generate --live --length 3 -o whole > /dev/null
 "$PROGRAM" generate --live --length 3 --until 1 -o growing > /dev/null
 mkdir day
-expect_refusal cut growing 1-2 --wait 30 -o day/k &
+expect_refusal 1 'being recorded' cut growing 1-2 --wait 30 -o day/k &
 cutting=$!
-until [ -n "$(ls -A day)" ]; do
-  kill -0 "$cutting"
-  sleep 0.01
-done
+wait_until "$cutting" '[ -n "$(ls -A day)" ]'
 sleep 0.5
 mv day yesterday
 start_recorder yesterday/k
 tail -c +$(($(wc -c < growing) + 1)) whole >> growing
 wait "$cutting"
-kill -KILL "$recorder"
-wait "$recorder" 2> /dev/null || true
+kill_and_wait "$recorder"
 
 # Of the recorders that start at once, one gets the name and the others are refused.
 for round in $(seq 40); do
