@@ -1,4 +1,4 @@
-// The file that's cut or described. Only this module tells a plain one from a live one.
+// The file that's cut or described. This is the one place that finds out if it's plain or live.
 import io
 import ./container { Outline }
 import ./damage { Damage, read_bytes }
